@@ -1,0 +1,14 @@
+# Notes
+
+## Open questions about the spec
+- **Which layouts does "least delay" range over?** The spec names three families and doesn't define them. Here they're a block read by columns, a continuous helix whose depth has no factor in common with the codeword's length, and delay lines whose number divides that length, as in DVB and ATSC. A layout outside those, such as 16 lines for a codeword of 255, can have less delay, and isn't considered.
+- **How does a mark reach the receiver?** The caller carries it, by its own framing or control channel. A mark among the symbols could be destroyed by the very bursts that the package is for, or be imitated by data.
+- **Is the delay limit for one end or both?** Both: it's the time from entering the sender to leaving the receiver, counted in symbols.
+
+## Rules that must always hold
+1. Every symbol I send comes back once, in order and with its doubt flag, even across a layout change.
+2. No burst within the length that I stated damages more symbols of one codeword than my code can mend, wherever it lands, even on a layout change.
+3. I get the qualifying layout with the least delay, and I'm refused only if none is within my delay limit.
+4. A symbol comes back after exactly the delay that its layout states.
+5. Once a sender or a receiver is made, it takes no more memory.
+6. A call that's refused changes nothing.
