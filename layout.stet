@@ -1,0 +1,87 @@
+// The three families of layouts, and where each one puts a symbol on the wire.
+
+pub type Count = Size where it >= 1
+
+pub type Shape
+  // A block of `depth` codewords is written by rows and sent by columns.
+  =
+    | rectangular(depth: Count)
+    // Each codeword winds down the wire with its symbols `depth` apart, and there are no blocks.
+    | helical(depth: Count)
+    // Symbols are dealt to the delay lines in turn, and each holds `step` more than the one before.
+    | staggered(lines: Count, step: Count)
+
+Shape is Shown {
+  fn text(self) -> Text {
+    match self {
+      :rectangular(depth) => "rectangular, depth {depth}"
+      :helical(depth) => "helical, depth {depth}"
+      :staggered(lines, step) => "staggered, {lines.with_noun("line", "lines")}, step {step}"
+    }
+  }
+}
+
+pub type BadShape = shared_factor | uneven_lines | delay_overflows
+
+BadShape is Shown {
+  fn text(self) -> Text {
+    match self {
+      :shared_factor => "a helix's depth can't have a factor in common with the codeword's length"
+      :uneven_lines => "the number of delay lines has to divide the codeword's length"
+      :delay_overflows => "the layout's delay would be more than 2^56 symbols"
+    }
+  }
+}
+
+// A shape that suits codewords of one length. A symbol leaves the receiver `delay` symbols after it
+// entered the sender.
+pub type Layout {
+  pub readonly codeword: Count,
+  pub readonly shape: Shape,
+  pub readonly delay: Size,
+}
+
+Layout is Equal
+
+pub fn Layout.new(codeword: Count, shape: Shape) -> Layout fails BadShape {
+  // With a shared factor, two symbols would be sent in the same place.
+  if shape is :helical(depth) and depth.gcd(codeword) != 1 { fail :shared_factor }
+
+  // With uneven lines, codewords would start on different lines, and not all be spread alike.
+  if shape is :staggered(lines, _) and codeword % lines != 0 { fail :uneven_lines }
+
+  delay = delay_of(codeword, shape) else fail :delay_overflows
+  Layout { codeword, shape, delay }
+}
+
+fn delay_of(codeword: Count, shape: Shape) -> Size? {
+  delay = match shape {
+    :rectangular(depth) => (2 * (depth - 1)).checked_mul(codeword - 1)
+    :helical(depth) => (depth - 1).checked_mul(codeword - 1)
+    :staggered(lines, step) => (try lines.checked_mul(lines - 1)).checked_mul(step)
+  }
+
+  Size.of(try delay)
+}
+
+// Returns the position on the wire of the symbol at `index`. Both count from the layout's start.
+pub fn Layout.place(self, index: Size) -> Int {
+  @start_of(index / @codeword) + @offset_of(index % @codeword)
+}
+
+// Returns the position on the wire of a codeword's first symbol.
+fn Layout.start_of(self, number: Size) -> Int {
+  :rectangular(depth) = @shape else return number * @codeword
+
+  // A block starts late by half the delay, so that its first column is complete when it's due.
+  row = number % depth
+  @delay / 2 + (number - row) * @codeword + row
+}
+
+// Returns how far a symbol is sent after the first of its codeword, which is alike for them all.
+fn Layout.offset_of(self, symbol: Size) -> Int {
+  match @shape {
+    :rectangular(depth) | :helical(depth) => symbol * depth
+    :staggered(lines, step) => symbol + symbol % lines * step * lines
+  }
+}

@@ -1,0 +1,46 @@
+import ./model
+
+fn places(layout: Layout, count: Size) -> List<Int> { List.filled_by(count, i => layout.place(i)) }
+
+test "each family, worked by hand" {
+  expect places(Layout(3, :rectangular(2)), 9) == [2, 4, 6, 3, 5, 7, 8, 10, 12]
+  expect places(Layout(3, :helical(2)), 9) == [0, 2, 4, 3, 5, 7, 6, 8, 10]
+  expect places(Layout(6, :staggered(3, 1)), 9) == [0, 4, 8, 3, 7, 11, 6, 10, 14]
+}
+
+test "the interleavers of DVB and ATSC have their published delays" {
+  expect Layout(204, :staggered(12, 17)).delay == 2244
+  expect Layout(208, :staggered(52, 4)).delay == 10608
+}
+
+test "places and delays match the plain interleavers" {
+  for codeword in 1..=12 {
+    for layout in model.layouts(codeword, 7) {
+      var waits = List<Int>()
+      for place, sent in model.wire(codeword, layout.shape, 15 * codeword) {
+        symbol = sent else continue
+        expect layout.place(symbol) == place
+        waits.push(place - symbol)
+      }
+
+      // A receiver can't be quicker than the symbol that waited longest.
+      expect waits.size == 15 * codeword
+      expect waits.min() == 0 and waits.max() == layout.delay
+    }
+  }
+}
+
+test "a shape that doesn't suit the codeword is refused" {
+  expect Layout(6, :helical(4)) fails :shared_factor
+  expect Layout(6, :staggered(4, 1)) fails :uneven_lines
+  expect Layout(6, :staggered(12, 1)) fails :uneven_lines
+}
+
+test "a delay that's too large to count is refused" {
+  huge = 1 << 56
+  expect Layout(2, :helical(huge - 1)).delay == huge - 2
+  expect Layout(2, :rectangular(huge)) fails :delay_overflows
+  expect Layout(huge, :rectangular(huge)) fails :delay_overflows
+  expect Layout(huge, :staggered(huge, huge)) fails :delay_overflows
+  expect Layout(huge, :staggered(1, huge)).place(huge) == huge
+}
