@@ -85,3 +85,15 @@ fn Layout.offset_of(self, symbol: Size) -> Int {
     :staggered(lines, step) => symbol + symbol % lines * step * lines
   }
 }
+
+// Whether no run of `burst` places on the wire holds more than `strength` symbols of one codeword.
+// This sorts the places of a codeword, and takes time and memory to match.
+pub fn Layout.survives(self, burst: Size, strength: Size) -> Bool {
+  var offsets = List.filled_by(@codeword, symbol => @offset_of(symbol))
+  offsets.sort()
+  for last in strength..offsets.size {
+    if offsets[last] - offsets[last - strength] < burst { return false }
+  }
+
+  true
+}

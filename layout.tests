@@ -44,3 +44,22 @@ test "a delay that's too large to count is refused" {
   expect Layout(huge, :staggered(huge, huge)) fails :delay_overflows
   expect Layout(huge, :staggered(1, huge)).place(huge) == huge
 }
+
+test "DVB's interleaver lets a code that mends 8 symbols survive a burst of 96, and no more" {
+  dvb = Layout(204, :staggered(12, 17))
+  expect dvb.survives(burst: 96, strength: 8)
+  expect not dvb.survives(burst: 97, strength: 8)
+}
+
+test "a layout survives exactly the bursts that its plain interleaver does" {
+  codeword = each(1..=12)
+  for layout in model.layouts(codeword, 5) {
+    wire = model.wire(codeword, layout.shape, 6 * codeword)
+    for burst in 0..=30 {
+      damage = model.worst_damage(wire, codeword, burst)
+      for strength in 0..=codeword + 1 {
+        expect layout.survives(burst, strength) == (damage <= strength)
+      }
+    }
+  }
+}

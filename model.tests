@@ -75,3 +75,15 @@ pub fn layouts(codeword: Int, largest: Int) -> List<Layout> {
 
   found
 }
+
+// Slides a burst along a wire, and returns the most symbols of one codeword that it ever covers.
+pub fn worst_damage(places: [Int?], codeword: Int, burst: Int) -> Int {
+  var damage = Map<Int, Int>(), worst = 0
+  for at, sent in places {
+    if sent is some(symbol) { damage.get_or_insert(symbol / codeword, 0) += 1 }
+    if at >= burst and places[at - burst] is some(symbol) { damage[symbol / codeword] -= 1 }
+    if sent is some(symbol) { worst = max(worst, damage[symbol / codeword]) }
+  }
+
+  worst
+}
