@@ -4,8 +4,38 @@
 pub module
 
 import ./layout
+import ./search
 
 pub type Count = layout.Count
 pub type Shape = layout.Shape
 pub type BadShape = layout.BadShape
 pub type Layout = layout.Layout
+pub type Needs = search.Needs
+
+pub type Refusal = no_strength | over_delay_limit
+
+Refusal is Shown {
+  fn text(self) -> Text {
+    match self {
+      :no_strength => "a code that mends nothing can't survive a burst, whatever the layout"
+      :over_delay_limit => "no layout spreads such a burst thinly enough within the delay limit"
+    }
+  }
+}
+
+// Returns the layout of least delay that meets the needs. A tie goes to the family that `compare`
+// lists first.
+pub fn design(needs: Needs) -> Layout fails Refusal {
+  if needs.strength == 0 and needs.burst > 0 { fail :no_strength }
+  compare(needs).min_by(candidate => candidate.delay) else fail :over_delay_limit
+}
+
+// Returns the best rectangular, helical and staggered layouts, in that order. A family is left out
+// if none of its layouts meets the needs.
+pub fn compare(needs: Needs) -> List<Layout> {
+  var candidates = List<Layout>()
+  if search.best_rectangular(needs) is some(found) { candidates.push(found) }
+  if search.best_helical(needs) is some(found) { candidates.push(found) }
+  if search.best_staggered(needs) is some(found) { candidates.push(found) }
+  candidates
+}

@@ -1,0 +1,74 @@
+import ./model
+
+const no_limit = 1 << 56
+
+fn shape_for(codeword: Count, strength: Size, burst: Size) -> Shape {
+  design(Needs { codeword, strength, burst, delay_limit: no_limit }).shape
+}
+
+test "the three families are compared for DVB's code" {
+  needs = Needs { codeword: 204, strength: 8, burst: 96, delay_limit: 5000 }
+  expect compare(needs).map(found => (found.shape, found.delay))
+    == [(:rectangular(12), 4466), (:helical(13), 2436), (:staggered(12, 17), 2244)]
+  expect design(needs) == Layout(204, :staggered(12, 17))
+}
+
+test "a request is met at exactly its least delay, and refused below that" {
+  needs = Needs { codeword: 255, strength: 16, burst: 256, delay_limit: 3810 }
+  expect design(needs).delay == 3810
+  expect design(Needs { ..needs, delay_limit: 3809 }) fails :over_delay_limit
+}
+
+test "a burst that the code can mend unaided costs no delay" {
+  expect shape_for(255, strength: 16, burst: 16) == :rectangular(1)
+  expect shape_for(255, strength: 0, burst: 0) == :rectangular(1)
+  expect shape_for(3, strength: 3, burst: no_limit) == :rectangular(1)
+}
+
+test "a code that mends nothing is refused" {
+  expect shape_for(255, strength: 0, burst: 1) fails :no_strength
+}
+
+test "the longest bursts are met or refused without overflow" {
+  expect shape_for(2, strength: 1, burst: no_limit - 1) == :helical(no_limit - 1)
+  expect shape_for(2, strength: 1, burst: no_limit) == :staggered(2, no_limit / 2)
+  expect shape_for(255, strength: 1, burst: no_limit) fails :over_delay_limit
+}
+
+fn family(shape: Shape) -> Int {
+  match shape {
+    :rectangular(_) => 0
+    :helical(_) => 1
+    :staggered(_, _) => 2
+  }
+}
+
+test "the choice is the one that trying every plain interleaver makes" {
+  limit = 48
+  codeword = each(1..=12)
+
+  // A depth or a step of more than limit + 1 is over the limit, or else it moves nothing.
+  layouts = model.layouts(codeword, limit + 1).filter(tried => tried.delay <= limit)
+  wires = layouts.map(tried => model.wire(codeword, tried.shape, 3 * codeword))
+  for burst in 0..=20 {
+    damages = wires.map(wire => model.worst_damage(wire, codeword, burst))
+    for strength in 0..=codeword {
+      var qualifying = List<Layout>()
+      for at, tried in layouts {
+        if damages[at] <= strength { qualifying.push(tried) }
+      }
+
+      needs = Needs { codeword, strength, burst, delay_limit: limit }
+      least_delays = [0, 1, 2].filter_map(wanted => {
+        qualifying.filter(tried => family(tried.shape) == wanted).map(tried => tried.delay).min()
+      })
+
+      expect compare(needs).map(found => found.delay) == least_delays
+      if least_delays.min() is some(least) {
+        expect design(needs).delay == least and qualifying.has(design(needs))
+      } else {
+        expect design(needs) fails _
+      }
+    }
+  }
+}
