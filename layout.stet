@@ -97,3 +97,6 @@ pub fn Layout.survives(self, burst: Size, strength: Size) -> Bool {
 
   true
 }
+
+// The sender puts symbols in their places, and the receiver puts them back in order.
+pub type End = sending | receiving

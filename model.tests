@@ -1,6 +1,7 @@
 // Slow, plain interleavers for the tests to compare with. They move symbols through a real matrix,
 // helix or set of queues, and use none of the package's arithmetic.
 
+import random
 import ./layout { Layout, Shape }
 
 // Sends the symbols 0..count, and returns which of them is in each place on the wire, up to the
@@ -86,4 +87,40 @@ pub fn worst_damage(places: [Int?], codeword: Int, burst: Int) -> Int {
   }
 
   worst
+}
+
+// Some symbols and their doubt flags.
+pub data Symbols { bytes: List<u8> = [], flags: List<Bool> = [] }
+
+pub fn Symbols.size(self) -> Size { @bytes.size }
+
+pub fn Symbols.extend(edit self, more: Symbols) {
+  @bytes.extend(more.bytes)
+  @flags.extend(more.flags)
+}
+
+pub fn Symbols.part(self, from: Int, to: Int) -> Symbols {
+  Symbols { bytes: copy @bytes[from..to], flags: copy @flags[from..to] }
+}
+
+pub fn filler(count: Int) -> Symbols {
+  Symbols { bytes: List.filled(count, u8(0)), flags: List.filled(count, false) }
+}
+
+pub fn noise(count: Int, seed: u64 = 1) -> Symbols {
+  var rng = random.new(seed)
+  bytes = List.filled_by(count, _ => u8(rng.below(256)))
+  Symbols { bytes, flags: List.filled_by(count, _ => rng.below(2) == 1) }
+}
+
+// Returns what a sender puts on the wire for a message and enough filler to push it all through.
+pub fn sent(layout: Layout, message: Symbols) -> Symbols {
+  var symbols = filler(message.size() + layout.delay)
+  for place, carried in wire(layout.codeword, layout.shape, message.size()) {
+    symbol = carried else continue
+    symbols.bytes[place] = message.bytes[symbol]
+    symbols.flags[place] = message.flags[symbol]
+  }
+
+  symbols
 }
