@@ -50,3 +50,13 @@ inline fn each_cell(table: [u8], from: Size, count: Size, visit: fn(Int, Int)) {
     column = 0
   }
 }
+
+// Stores a piece of the stream in adjacent cells.
+pub fn store_in_order(edit cells: [u8], bytes: [u8], flags: [Bool]) {
+  require flags.size == bytes.size, cells.size == bytes.size * cell_size
+
+  for symbol, byte in bytes {
+    cells[symbol * cell_size] = byte
+    cells[symbol * cell_size + 1] = u8(flags[symbol])
+  }
+}

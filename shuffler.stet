@@ -1,0 +1,47 @@
+// What a sender and a receiver have in common: the one buffer, and the layout that's running in it.
+
+import ./blocks { Blocks }
+import ./delay_lines { DelayLines }
+import ./layout { End, Layout }
+
+// A layout with no delay leaves every symbol where it is.
+type Route = straight | blocks(Blocks) | delay_lines(DelayLines)
+
+pub type Shuffler { end: End, buffer: List<u8>, route: Route, pub readonly layout: Layout }
+
+// Returns how many bytes one end needs to run a layout.
+pub fn buffer_size(layout: Layout) -> Int {
+  if layout.delay == 0 { return 0 }
+  match layout.shape {
+    :rectangular(depth) => blocks.buffer_size(layout, depth)
+    :helical(_) => delay_lines.buffer_size(layout, layout.codeword)
+    :staggered(lines, _) => delay_lines.buffer_size(layout, lines)
+  }
+}
+
+pub fn Shuffler.new(layout: Layout, end: End) -> Shuffler {
+  var buffer = List.filled(buffer_size(layout), u8(0))
+  route = route_for(layout, end, edit buffer)
+  Shuffler { end, buffer, route, layout }
+}
+
+fn route_for(layout: Layout, end: End, edit buffer: [u8]) -> Route {
+  if layout.delay == 0 { return :straight }
+  match layout.shape {
+    :rectangular(depth) => :blocks(Blocks(layout, depth, end, edit buffer))
+    :helical(_) => :delay_lines(DelayLines(layout, layout.codeword, end, edit buffer))
+    :staggered(lines, _) => :delay_lines(DelayLines(layout, lines, end, edit buffer))
+  }
+}
+
+// Puts symbols in, and overwrites them with as many that come out. Where no symbol is due yet, what
+// comes out is filler: a zero that isn't in doubt.
+pub fn Shuffler.run(edit self, edit bytes: [u8], edit flags: [Bool]) {
+  require flags.size == bytes.size
+
+  match edit @route {
+    :straight => {}
+    :blocks(route) => route.run(edit @buffer, edit bytes, edit flags)
+    :delay_lines(route) => route.run(edit @buffer, edit bytes, edit flags)
+  }
+}
