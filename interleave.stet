@@ -4,13 +4,19 @@
 pub module
 
 import ./layout
+import ./receiver
 import ./search
+import ./sender
+import ./shuffler
 
 pub type Count = layout.Count
 pub type Shape = layout.Shape
 pub type BadShape = layout.BadShape
 pub type Layout = layout.Layout
 pub type Needs = search.Needs
+pub type Sender = sender.Sender
+pub type SendError = sender.SendError
+pub type Receiver = receiver.Receiver
 
 pub type Refusal = no_strength | over_delay_limit
 
@@ -39,3 +45,6 @@ pub fn compare(needs: Needs) -> List<Layout> {
   if search.best_staggered(needs) is some(found) { candidates.push(found) }
   candidates
 }
+
+// Returns how many bytes a sender or a receiver allocates for a layout.
+pub fn buffer_size(running: Layout) -> Int { shuffler.buffer_size(running) }
