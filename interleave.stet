@@ -4,6 +4,7 @@
 pub module
 
 import ./layout
+import ./mark
 import ./receiver
 import ./search
 import ./sender
@@ -17,6 +18,8 @@ pub type Needs = search.Needs
 pub type Sender = sender.Sender
 pub type SendError = sender.SendError
 pub type Receiver = receiver.Receiver
+pub type Mark = mark.Mark
+pub type BadMark = receiver.BadMark
 
 pub type Refusal = no_strength | over_delay_limit
 
@@ -46,5 +49,6 @@ pub fn compare(needs: Needs) -> List<Layout> {
   candidates
 }
 
-// Returns how many bytes a sender or a receiver allocates for a layout.
+// Returns how many bytes a sender or a receiver allocates for a layout. It can later change to
+// any layout that needs no more.
 pub fn buffer_size(running: Layout) -> Int { shuffler.buffer_size(running) }

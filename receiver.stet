@@ -1,31 +1,89 @@
 // The end that puts symbols back in order.
 
 import ./layout { Layout }
+import ./mark { Mark }
 import ./shuffler { Shuffler }
 
-// `position` counts the symbols that have been taken from the wire, including filler.
-pub type Receiver { shuffler: Shuffler, pub readonly position: Size = 0 }
+pub type BadMark = too_soon | out_of_turn | too_late | misplaced | no_room
 
-pub fn Receiver.new(layout: Layout) -> Receiver {
-  Receiver { shuffler: Shuffler(layout, :receiving) }
+BadMark is Shown {
+  fn text(self) -> Text {
+    match self {
+      :too_soon => "the receiver hasn't reached the mark that it was last given"
+      :out_of_turn => "a mark was lost, repeated or reordered"
+      :too_late => "the receiver has already passed the mark"
+      :misplaced => "the mark isn't at a place where the current layout can end"
+      :no_room => "the next layout needs a larger buffer than the receiver was made with"
+    }
+  }
+}
+
+pub type Receiver {
+  shuffler: Shuffler,
+  // A mark that the wire hasn't reached yet.
+  ahead: Mark? = none,
+  marks_passed: Size = 0,
+  // Where on the wire the current layout began.
+  start: Size = 0,
+  // How many symbols have been taken from the wire, including filler.
+  pub readonly position: Size = 0,
+}
+
+// Allocates the one buffer, with room for the first layout and for each of the later ones.
+pub fn Receiver.new(layout: Layout, later: [Layout] = []) -> Receiver {
+  Receiver { shuffler: Shuffler(layout, later, :receiving) }
 }
 
 pub fn Receiver.layout(self) -> Layout { @shuffler.layout }
+
+// Has the receiver change layouts when the wire reaches the mark. It has to be given each mark in
+// turn, once it has reached the one before, and before it goes past this one.
+pub fn Receiver.follow(edit self, mark: Mark) fails BadMark {
+  if mark.number != @marks_passed + Int(@ahead is not none) { fail :out_of_turn }
+  if @ahead is not none { fail :too_soon }
+  if mark.at < @position { fail :too_late }
+
+  carried = mark.at - @start - @layout().delay
+  if carried < 0 or carried % @layout().codeword != 0 { fail :misplaced }
+  if not @shuffler.has_room_for(mark.next) { fail :no_room }
+
+  @ahead = mark
+  @change_if_due()
+}
 
 // Takes any number of symbols from the wire, overwrites the first of them with the sender's symbols
 // that are now due, and returns how many those are. Filler is never returned.
 pub fn Receiver.receive(edit self, edit bytes: [u8], edit flags: [Bool]) -> Size {
   require flags.size == bytes.size
 
-  @shuffler.run(edit bytes, edit flags)
-  filler = (@layout().delay - @position).clamp(0, bytes.size)
-  @position += bytes.size
+  var count = 0, done = 0
+  while done < bytes.size {
+    left = bytes.size - done
+    size = if @ahead is some(mark) { min(left, mark.at - @position) } else { left }
+    end = done + size
+    @shuffler.run(edit bytes[done..end], edit flags[done..end])
 
-  count = bytes.size - filler
-  if filler > 0 {
-    bytes.copy_items(filler, 0, count)
-    flags.copy_items(filler, 0, count)
+    // For as long as its delay, a new layout has only filler to give.
+    first = done + (@start + @layout().delay - @position).clamp(0, size)
+    if first != count {
+      bytes.copy_items(first, count, end - first)
+      flags.copy_items(first, count, end - first)
+    }
+
+    count += end - first
+    done = end
+    @position += size
+    @change_if_due()
   }
 
   count
+}
+
+fn Receiver.change_if_due(edit self) {
+  if @ahead is some(mark) and mark.at == @position {
+    @shuffler.restart(mark.next)
+    @start = @position
+    @marks_passed += 1
+    @ahead = none
+  }
 }

@@ -1,25 +1,38 @@
 // The end that puts symbols in their places on the wire.
 
 import ./layout { Layout }
+import ./mark { Mark }
 import ./shuffler { Shuffler }
 
-pub type SendError = finished
+pub type SendError = finished | undrained | mid_codeword | no_room
 
 SendError is Shown {
   fn text(self) -> Text {
     match self {
       :finished => "the stream has been finished"
+      :undrained => "the last layout has to be drained first"
+      :mid_codeword => "a layout can only be changed between codewords"
+      :no_room => "the next layout needs a larger buffer than the sender was made with"
     }
   }
 }
 
-// A phase that has a position lasts until the wire reaches it.
-type Phase = open | finishing(at: Size)
+type Phase = open | changing(Mark) | finishing(at: Size)
 
-// `position` counts the symbols that have been put on the wire, including filler.
-pub type Sender { shuffler: Shuffler, phase: Phase = :open, pub readonly position: Size = 0 }
+pub type Sender {
+  shuffler: Shuffler,
+  phase: Phase = :open,
+  marks_made: Size = 0,
+  // Where on the wire the current layout began.
+  start: Size = 0,
+  // How many symbols have been put on the wire, including filler.
+  pub readonly position: Size = 0,
+}
 
-pub fn Sender.new(layout: Layout) -> Sender { Sender { shuffler: Shuffler(layout, :sending) } }
+// Allocates the one buffer, with room for the first layout and for each of the later ones.
+pub fn Sender.new(layout: Layout, later: [Layout] = []) -> Sender {
+  Sender { shuffler: Shuffler(layout, later, :sending) }
+}
 
 pub fn Sender.layout(self) -> Layout { @shuffler.layout }
 
@@ -30,6 +43,21 @@ pub fn Sender.send(edit self, edit bytes: [u8], edit flags: [Bool]) fails SendEr
 
   @check_open()
   @pass(edit bytes, edit flags)
+}
+
+// Ends the current layout, and returns the mark that the receiver has to follow. The next layout
+// starts once `drain` has given all that's owed, so no codeword is split between the two. Changing
+// to the same layout pushes out what's held, as before a pause.
+pub fn Sender.change(edit self, next: Layout) -> Mark fails SendError {
+  @check_open()
+  if (@position - @start) % @layout().codeword != 0 { fail :mid_codeword }
+  if not @shuffler.has_room_for(next) { fail :no_room }
+
+  mark = Mark { number: @marks_made, at: @position + @layout().delay, next }
+  @marks_made += 1
+  @phase = :changing(mark)
+  @change_if_due()
+  mark
 }
 
 // Ends the stream, even partway through a codeword. `drain` then gives the rest of the wire.
@@ -47,6 +75,7 @@ pub fn Sender.drain(edit self, edit bytes: [u8], edit flags: [Bool]) -> Size {
   bytes[..count].fill(0)
   flags[..count].fill(false)
   @pass(edit bytes[..count], edit flags[..count])
+  @change_if_due()
   count
 }
 
@@ -54,12 +83,25 @@ pub fn Sender.drain(edit self, edit bytes: [u8], edit flags: [Bool]) -> Size {
 pub fn Sender.owed(self) -> Size {
   match @phase {
     :open => 0
+    :changing(mark) => mark.at - @position
     :finishing(at) => at - @position
   }
 }
 
 fn Sender.check_open(self) fails SendError {
-  if @phase is :finishing(_) { fail :finished }
+  match @phase {
+    :open => {}
+    :changing(_) => fail :undrained
+    :finishing(_) => fail :finished
+  }
+}
+
+fn Sender.change_if_due(edit self) {
+  if @phase is :changing(mark) and mark.at == @position {
+    @shuffler.restart(mark.next)
+    @start = @position
+    @phase = :open
+  }
 }
 
 fn Sender.pass(edit self, edit bytes: [u8], edit flags: [Bool]) {

@@ -19,10 +19,25 @@ pub fn buffer_size(layout: Layout) -> Int {
   }
 }
 
-pub fn Shuffler.new(layout: Layout, end: End) -> Shuffler {
-  var buffer = List.filled(buffer_size(layout), u8(0))
+// The buffer is made large enough for each of the later layouts too.
+pub fn Shuffler.new(layout: Layout, later: [Layout], end: End) -> Shuffler {
+  var size = buffer_size(layout)
+  for other in later { size = max(size, buffer_size(other)) }
+
+  var buffer = List.filled(size, u8(0))
   route = route_for(layout, end, edit buffer)
   Shuffler { end, buffer, route, layout }
+}
+
+pub fn Shuffler.has_room_for(self, layout: Layout) -> Bool { buffer_size(layout) <= @buffer.size }
+
+// Forgets what's in the buffer, and starts a layout from its beginning.
+pub fn Shuffler.restart(edit self, layout: Layout) {
+  require @has_room_for(layout)
+
+  @buffer[..buffer_size(layout)].fill(0)
+  @route = route_for(layout, @end, edit @buffer)
+  @layout = layout
 }
 
 fn route_for(layout: Layout, end: End, edit buffer: [u8]) -> Route {

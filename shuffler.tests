@@ -1,7 +1,7 @@
 import ./model { Symbols }
 
 fn through(layout: Layout, end: End, take symbols: Symbols, chunk: Int) -> Symbols {
-  var shuffler = Shuffler(layout, end)
+  var shuffler = Shuffler(layout, [], end)
   for from in 0..symbols.size() by chunk {
     to = min(from + chunk, symbols.size())
     shuffler.run(edit symbols.bytes[from..to], edit symbols.flags[from..to])

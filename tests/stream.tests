@@ -1,6 +1,6 @@
 // Tests a sender and a receiver together, as a caller sees them.
 
-import interleave { Layout, Receiver, Sender }
+import interleave { Layout, Mark, Needs, Receiver, Sender }
 import ../model { Symbols }
 
 fn send(edit sender: Sender, take message: Symbols) -> Symbols {
@@ -67,4 +67,120 @@ test "a finished sender takes nothing more, and an open one has nothing to drain
   expect message == model.noise(3)
   expect drain(edit sender, 9).size() == 2
   expect sender.finish() fails :finished
+}
+
+type Small = Int where 1 <= it <= 12
+
+// A stretch of the stream that's sent in one layout.
+data Stretch { codeword: Small, pick: u16, codewords: Int } where 0 <= codewords <= 20
+
+fn Stretch.layout(self) -> Layout {
+  choices = model.layouts(@codeword, 5)
+  choices[Int(@pick) % choices.size]
+}
+
+test "every symbol comes back once and in order across changes" (
+  stretches: List<Stretch>,
+  chunk: Small,
+  overrun: u8,
+) {
+  first = Layout(4, :helical(3))
+  later = stretches.map(stretch => stretch.layout())
+  var sender = Sender(first, later), receiver = Receiver(first, later)
+  var message = model.noise(8), wire = send(edit sender, message)
+  var expected_wire = model.sent(first, message), marks = List<Mark>()
+  for at, stretch in stretches {
+    marks.push(sender.change(later[at]))
+    wire.extend(drain(edit sender, chunk))
+    expect marks[at].at == wire.size() and sender.layout() == later[at]
+
+    more = model.noise(stretch.codewords * stretch.codeword, seed: u64(at))
+    wire.extend(send(edit sender, more))
+    message.extend(more)
+    expected_wire.extend(model.sent(later[at], more))
+  }
+
+  sender.finish()
+  wire.extend(drain(edit sender, chunk))
+  expect wire == expected_wire
+
+  // The receiver reads some way past each mark, as far as the next, before it's told of that one.
+  var received = Symbols {}
+  for at, mark in marks {
+    receiver.follow(mark)
+    to = min(mark.at + overrun, marks.get(at + 1)?.at else wire.size())
+    received.extend(receive(edit receiver, wire.part(receiver.position, to), chunk * chunk))
+  }
+
+  received.extend(receive(edit receiver, wire.part(receiver.position, wire.size()), chunk))
+  expect received == message
+}
+
+test "no burst beats the code, wherever it lands, even on a change" {
+  (codeword, strength, burst) = each((6, 1, 4), (12, 2, 9), (12, 5, 13), (7, 2, 5))
+  choices = interleave.compare(Needs { codeword, strength, burst, delay_limit: 200 })
+  expect choices.size == 3
+  before = choices[each(0..3)]
+  after = choices[each(0..3)]
+
+  half = model.filler(5 * codeword)
+  var sender = Sender(before, [after]), wire = send(edit sender, half)
+  mark = sender.change(after)
+  wire.extend(drain(edit sender, 64))
+  wire.extend(send(edit sender, half))
+  sender.finish()
+  wire.extend(drain(edit sender, 64))
+
+  for start in 0..=wire.size() - burst {
+    var damaged = copy wire, receiver = Receiver(before, [after])
+    damaged.bytes[start..start + burst].fill(0xff)
+    damaged.flags[start..start + burst].fill(true)
+    receiver.follow(mark)
+
+    received = receive(edit receiver, damaged, 1000)
+    expect received.size() == 2 * half.size()
+    expect received.flags == received.bytes.map(byte => byte != 0)
+    expect received.flags.chunks(codeword).all(word => word.count(flag => flag) <= strength)
+  }
+}
+
+test "a change that the sender refuses leaves it as it was" {
+  small = Layout(3, :helical(2))
+  var sender = Sender(small), message = model.noise(3)
+  _ = send(edit sender, model.noise(4))
+  var before = copy sender
+  expect sender.change(small) fails :mid_codeword
+  expect sender == before
+
+  _ = send(edit sender, model.noise(2))
+  before = copy sender
+  expect sender.change(Layout(3, :helical(1000))) fails :no_room
+  expect sender == before
+
+  expect sender.change(small) == Mark { number: 0, at: 8, next: small }
+  before = copy sender
+  expect sender.change(small) fails :undrained
+  expect sender.finish() fails :undrained
+  expect sender.send(edit message.bytes, edit message.flags) fails :undrained
+  expect sender == before and message == model.noise(3)
+}
+
+test "a mark that the receiver refuses leaves it as it was" {
+  small = Layout(3, :helical(4))
+  good = Mark { number: 0, at: 9, next: small }
+  var receiver = Receiver(small)
+  _ = receive(edit receiver, model.noise(2), 9)
+  var before = copy receiver
+  expect receiver.follow(Mark { ..good, number: 1 }) fails :out_of_turn
+  expect receiver.follow(Mark { ..good, at: 1 }) fails :too_late
+  expect receiver.follow(Mark { ..good, at: 3 }) fails :misplaced
+  expect receiver.follow(Mark { ..good, at: 10 }) fails :misplaced
+  expect receiver.follow(Mark { ..good, next: Layout(3, :helical(1 << 50)) }) fails :no_room
+  expect receiver == before
+
+  receiver.follow(good)
+  before = copy receiver
+  expect receiver.follow(good) fails :out_of_turn
+  expect receiver.follow(Mark { ..good, number: 1, at: 15 }) fails :too_soon
+  expect receiver == before
 }
