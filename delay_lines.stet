@@ -15,8 +15,9 @@ const least_width = 48
 // A piece of the stream is stored whole before any is loaded, so each queue has room for one.
 const piece_rows = 16
 
-// A piece that starts partway along a row reaches into one more.
-const spare_rows = piece_rows + 1
+// The last piece may be up to a band longer, so that it leaves nothing too short to be a band. And
+// a piece that starts partway along a row reaches into one more.
+const spare_rows = piece_rows + grid.band_rows + 1
 
 pub type DelayLines {
   width: Count,
@@ -71,7 +72,8 @@ pub fn DelayLines.run(edit self, edit buffer: [u8], edit bytes: [u8], edit flags
   while done < bytes.size {
     if @position / @width >= creep_rows(@queued) { @move_back(edit buffer[cells_at..]) }
 
-    end = min(done + piece_rows * @width, bytes.size)
+    is_last = bytes.size - done < (piece_rows + grid.band_rows) * @width
+    end = if is_last { bytes.size } else { done + piece_rows * @width }
     @run_piece(
       buffer[..cells_at],
       edit buffer[cells_at..],

@@ -41,6 +41,24 @@ test "a long stream runs as it does in the plain interleaver" {
   check_both_ends(layout, 40_000, chunk: each(1, 47, 500, 100_000))
 }
 
+type Length = Int where 1 <= it <= 70
+type Chunk = Int where 1 <= it <= 2500
+
+test "any layout runs as its plain interleaver does, in chunks of any size" (
+  codeword: Length,
+  pick: u16,
+  chunk: Chunk,
+) {
+  choices = model.layouts(codeword, 20).filter(layout => layout.delay <= 5000)
+  check_both_ends(choices[Int(pick) % choices.size], 5000, chunk)
+}
+
+// These are 48 columns wide, and a piece of just under 24 rows uses all of a queue's spare room.
+test "the longest pieces fit, from every column" {
+  layout = each(Layout(48, :helical(5)), Layout(48, :staggered(3, 2)))
+  check_both_ends(layout, 50 * 24 * 48, chunk: each(24 * 48 - 1, 24 * 48, 24 * 48 + 1))
+}
+
 test "the size of the largest layouts' buffers can be asked for" {
   huge = 1 << 56
   for layout in [
