@@ -1,15 +1,16 @@
 // The three families of layouts, and where each one puts a symbol on the wire.
 
+import ./meaning
+
 pub type Count = Size where it >= 1
 
-pub type Shape
+pub type Shape =
   // A block of `depth` codewords is written by rows and sent by columns.
-  =
-    | rectangular(depth: Count)
-    // Each codeword winds down the wire with its symbols `depth` apart, and there are no blocks.
-    | helical(depth: Count)
-    // Symbols are dealt to the delay lines in turn, and each holds `step` more than the one before.
-    | staggered(lines: Count, step: Count)
+  | rectangular(depth: Count)
+  // Each codeword winds down the wire with its symbols `depth` apart, and there are no blocks.
+  | helical(depth: Count)
+  // Symbols are dealt to the delay lines in turn, and each holds `step` more than the one before.
+  | staggered(lines: Count, step: Count)
 
 Shape is Shown {
   fn text(self) -> Text {
@@ -40,10 +41,14 @@ pub type Layout {
   pub readonly shape: Shape,
   pub readonly delay: Size,
 }
+  claim meaning.suits(@codeword, @shape) and @delay == meaning.delay(@codeword, @shape)
 
 Layout is Equal
 
 pub fn Layout.new(codeword: Count, shape: Shape) -> Layout fails BadShape {
+  claim succeeds == (meaning.suits(codeword, shape) and meaning.delay(codeword, shape) <= 1 << 56)
+  claim if succeeds { result.codeword == codeword and result.shape == shape }
+
   // With a shared factor, two symbols would be sent in the same place.
   if shape is :helical(depth) and depth.gcd(codeword) != 1 { fail :shared_factor }
 
@@ -55,6 +60,12 @@ pub fn Layout.new(codeword: Count, shape: Shape) -> Layout fails BadShape {
 }
 
 fn delay_of(codeword: Count, shape: Shape) -> Size? {
+  claim if result is some(found) {
+    found == meaning.delay(codeword, shape)
+  } else {
+    meaning.delay(codeword, shape) > 1 << 56
+  }
+
   delay = match shape {
     :rectangular(depth) => (2 * (depth - 1)).checked_mul(codeword - 1)
     :helical(depth) => (depth - 1).checked_mul(codeword - 1)
@@ -66,11 +77,15 @@ fn delay_of(codeword: Count, shape: Shape) -> Size? {
 
 // Returns the position on the wire of the symbol at `index`. Both count from the layout's start.
 pub fn Layout.place(self, index: Size) -> Int {
+  claim result == meaning.place(@codeword, @shape, index / @codeword, index % @codeword)
+
   @start_of(index / @codeword) + @offset_of(index % @codeword)
 }
 
 // Returns the position on the wire of a codeword's first symbol.
 fn Layout.start_of(self, number: Size) -> Int {
+  claim result == meaning.start(@codeword, @shape, number)
+
   :rectangular(depth) = @shape else return number * @codeword
 
   // A block starts late by half the delay, so that its first column is complete when it's due.
@@ -80,6 +95,8 @@ fn Layout.start_of(self, number: Size) -> Int {
 
 // Returns how far a symbol is sent after the first of its codeword, which is alike for them all.
 fn Layout.offset_of(self, symbol: Size) -> Int {
+  claim result == meaning.offset(@shape, symbol)
+
   match @shape {
     :rectangular(depth) | :helical(depth) => symbol * depth
     :staggered(lines, step) => symbol + symbol % lines * step * lines

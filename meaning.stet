@@ -1,0 +1,41 @@
+// The terms that the package's claims are written in. None of this is compiled.
+
+import ./layout { Shape }
+
+// Whether a shape is one of the package's layouts for codewords of this length.
+pub spec fn suits(codeword: Int, shape: Shape) -> Bool {
+  match shape {
+    :rectangular(_) => true
+    :helical(depth) => are_coprime(depth, codeword)
+    :staggered(lines, _) => codeword % lines == 0
+  }
+}
+
+pub spec fn are_coprime(a: Int, b: Int) -> Bool {
+  every factor in 2..b + 1 { a % factor != 0 or b % factor != 0 }
+}
+
+pub spec fn delay(codeword: Int, shape: Shape) -> Int {
+  match shape {
+    :rectangular(depth) => 2 * (depth - 1) * (codeword - 1)
+    :helical(depth) => (depth - 1) * (codeword - 1)
+    :staggered(lines, step) => lines * (lines - 1) * step
+  }
+}
+
+// The position on the wire of a symbol of the codeword that has this number.
+pub spec fn place(codeword: Int, shape: Shape, number: Int, symbol: Int) -> Int {
+  start(codeword, shape, number) + offset(shape, symbol)
+}
+
+pub spec fn start(codeword: Int, shape: Shape, number: Int) -> Int {
+  :rectangular(depth) = shape else return number * codeword
+  (depth - 1) * (codeword - 1) + number / depth * depth * codeword + number % depth
+}
+
+pub spec fn offset(shape: Shape, symbol: Int) -> Int {
+  match shape {
+    :rectangular(depth) | :helical(depth) => symbol * depth
+    :staggered(lines, step) => symbol + symbol % lines * step * lines
+  }
+}
