@@ -1,6 +1,7 @@
 // The three families of layouts, and where each one puts a symbol on the wire.
 
 import ./meaning
+import ./proofs/gaps
 
 pub type Count = Size where it >= 1
 
@@ -106,8 +107,12 @@ fn Layout.offset_of(self, symbol: Size) -> Int {
 // Whether no run of `burst` places on the wire holds more than `strength` symbols of one codeword.
 // This sorts the places of a codeword, and takes time and memory to match.
 pub fn Layout.survives(self, burst: Size, strength: Size) -> Bool {
+  claim result == meaning.survives(@codeword, @shape, burst, strength)
+
   var offsets = List.filled_by(@codeword, symbol => @offset_of(symbol))
+  spec unsorted = offsets
   offsets.sort()
+  proof gaps.gaps_decide(@codeword, @shape, unsorted, offsets, burst, strength)
   for last in strength..offsets.size {
     if offsets[last] - offsets[last - strength] < burst { return false }
   }

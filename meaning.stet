@@ -39,3 +39,15 @@ pub spec fn offset(shape: Shape, symbol: Int) -> Int {
     :staggered(lines, step) => symbol + symbol % lines * step * lines
   }
 }
+
+// A position on the wire, which unlike an Int in code has no limit.
+pub spec data Position { value: Int }
+
+// How many symbols of a codeword are in a burst that begins `from` places after its first.
+pub spec fn damage(codeword: Int, shape: Shape, from: Int, burst: Int) -> Int {
+  range_list(0, codeword).count(symbol => from <= offset(shape, symbol) < from + burst)
+}
+
+pub spec fn survives(codeword: Int, shape: Shape, burst: Int, strength: Int) -> Bool {
+  every from: Position { damage(codeword, shape, from.value, burst) <= strength }
+}

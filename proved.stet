@@ -24,6 +24,26 @@ pub proof fn has_its_own_place(running: Layout, a: Size, b: Size) {
   }
 }
 
+// Wherever a burst begins, it damages no more of any codeword than a layout that survives it
+// allows.
+pub proof fn protects_every_codeword(
+  running: Layout,
+  burst: Size,
+  strength: Size,
+  number: Size,
+  from: Int,
+) {
+  require meaning.survives(running.codeword, running.shape, burst, strength)
+
+  claim range_list(0, running.codeword).count(symbol => {
+    from <= meaning.place(running.codeword, running.shape, number, symbol) < from + burst
+  }) <= strength
+
+  n = running.codeword
+  after_first = meaning.Position { value: from - meaning.start(n, running.shape, number) }
+  prove meaning.damage(n, running.shape, after_first.value, burst) <= strength
+}
+
 proof fn waits_within_delay(n: Int, shape: Shape, number: Int, symbol: Int) {
   require 0 <= symbol < n, number >= 0
 
