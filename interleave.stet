@@ -5,6 +5,8 @@ pub module
 
 import ./layout
 import ./mark
+import ./meaning
+import ./proofs/gaps
 import ./receiver
 import ./search
 import ./sender
@@ -35,6 +37,22 @@ Refusal is Shown {
 // Returns the layout of least delay that meets the needs. A tie goes to the family that `compare`
 // lists first.
 pub fn design(needs: Needs) -> Layout fails Refusal {
+  claim if succeeds {
+    result.codeword == needs.codeword and meaning.qualifies(needs, result.shape)
+  }
+
+  claim every rival: Shape {
+    if meaning.qualifies(needs, rival) {
+      succeeds and result.delay <= meaning.delay(needs.codeword, rival)
+    }
+  }
+
+  prove every rival: Shape {
+    if needs.strength == 0 and needs.burst > 0 { not meaning.qualifies(needs, rival) }
+  } by {
+    gaps.some_damage(needs.codeword, rival, needs.burst)
+  }
+
   if needs.strength == 0 and needs.burst > 0 { fail :no_strength }
   compare(needs).min_by(candidate => candidate.delay) else fail :over_delay_limit
 }
@@ -42,6 +60,13 @@ pub fn design(needs: Needs) -> Layout fails Refusal {
 // Returns the best rectangular, helical and staggered layouts, in that order. A family is left out
 // if none of its layouts meets the needs.
 pub fn compare(needs: Needs) -> List<Layout> {
+  claim every found in result { meaning.is_sound(found, needs) }
+  claim every rival: Shape {
+    if meaning.qualifies(needs, rival) {
+      any found in result { found.delay <= meaning.delay(needs.codeword, rival) }
+    }
+  }
+
   var candidates = List<Layout>()
   if search.best_rectangular(needs) is some(found) { candidates.push(found) }
   if search.best_helical(needs) is some(found) { candidates.push(found) }

@@ -1,6 +1,7 @@
 // The terms that the package's claims are written in. None of this is compiled.
 
-import ./layout { Shape }
+import ./layout { Layout, Shape }
+import ./search { Needs }
 
 // Whether a shape is one of the package's layouts for codewords of this length.
 pub spec fn suits(codeword: Int, shape: Shape) -> Bool {
@@ -50,4 +51,24 @@ pub spec fn damage(codeword: Int, shape: Shape, from: Int, burst: Int) -> Int {
 
 pub spec fn survives(codeword: Int, shape: Shape, burst: Int, strength: Int) -> Bool {
   every from: Position { damage(codeword, shape, from.value, burst) <= strength }
+}
+
+pub spec fn qualifies(needs: Needs, shape: Shape) -> Bool {
+  suits(needs.codeword, shape)
+    and delay(needs.codeword, shape) <= needs.delay_limit
+    and survives(needs.codeword, shape, needs.burst, needs.strength)
+}
+
+// Whether a layout that was found, if any, is one that qualifies.
+pub spec fn is_sound(found: Layout?, needs: Needs) -> Bool {
+  if found is some(chosen) {
+    chosen.codeword == needs.codeword and qualifies(needs, chosen.shape)
+  }
+}
+
+// Whether a search did as well as it would have by choosing the rival.
+pub spec fn is_as_good(found: Layout?, needs: Needs, rival: Shape) -> Bool {
+  if qualifies(needs, rival) {
+    found is some(chosen) and chosen.delay <= delay(needs.codeword, rival)
+  }
 }

@@ -1,6 +1,9 @@
 // Finds the layout of least delay in each family.
 
 import ./layout { Count, Layout, Shape }
+import ./meaning { is_as_good, is_sound, qualifies }
+import ./proofs/gaps
+import ./proofs/steps
 
 // All four are counted in symbols.
 pub data Needs {
@@ -15,16 +18,40 @@ pub data Needs {
 }
 
 pub fn best_rectangular(needs: Needs) -> Layout? {
+  claim is_sound(result, needs)
+  claim every depth: Count { is_as_good(result, needs, :rectangular(depth)) }
+
+  proof deep_enough(needs)
   within(needs.delay_limit, needs.codeword, :rectangular(try least_depth(needs)))
 }
 
 pub fn best_helical(needs: Needs) -> Layout? {
+  claim is_sound(result, needs)
+  claim every depth: Count { is_as_good(result, needs, :helical(depth)) }
+
+  proof deep_enough(needs)
   var depth = try least_depth(needs)
-  while depth.gcd(needs.codeword) != 1 { depth = try Count.of(depth + 1) }
+  while depth.gcd(needs.codeword) != 1 {
+    invariant is_deep_enough(needs, depth)
+    invariant every less: Count {
+      if less < depth { not qualifies(needs, :helical(less)) }
+    }
+
+    decreases (1 << 56) - depth
+
+    depth = try Count.of(depth + 1)
+  }
+
   within(needs.delay_limit, needs.codeword, :helical(depth))
 }
 
 pub fn best_staggered(needs: Needs) -> Layout? {
+  claim is_sound(result, needs)
+  claim every lines: Count {
+    every step: Count { is_as_good(result, needs, :staggered(lines, step)) }
+  }
+
+  proof deep_enough(needs)
   if needs_no_spreading(needs) {
     return within(needs.delay_limit, needs.codeword, :staggered(1, 1))
   }
@@ -32,6 +59,14 @@ pub fn best_staggered(needs: Needs) -> Layout? {
   // A line for each symbol is usually near the best, so trying it first rules out most others.
   var best: Layout? = none, limit = needs.delay_limit
   for lines in reverse 2..needs.codeword + 1 {
+    invariant is_sound(best, needs)
+    invariant limit == if best is some(found) { found.delay } else { needs.delay_limit }
+    invariant every tried: Count {
+      every step: Count {
+        if tried >= lines { is_as_good(best, needs, :staggered(tried, step)) }
+      }
+    }
+
     if needs.codeword % lines != 0 { continue }
     if least_step(needs, lines, limit) is some(found) {
       best = found
@@ -47,6 +82,10 @@ fn needs_no_spreading(needs: Needs) -> Bool { min(needs.burst, needs.codeword) <
 
 // Returns how far apart a codeword's symbols have to be, if they're evenly spaced.
 fn least_depth(needs: Needs) -> Count? {
+  claim every depth: Count {
+    is_deep_enough(needs, depth) == (result is some(least) and least <= depth)
+  }
+
   if needs_no_spreading(needs) { return 1 }
   if needs.strength == 0 { return none }
   needs.burst.ceil_div(needs.strength)
@@ -56,11 +95,26 @@ fn least_depth(needs: Needs) -> Count? {
 // the wire, and then there's no simple formula for the step. But a longer step never does worse, so
 // the least can be found by halving.
 fn least_step(needs: Needs, lines: Count, limit: Size) -> Layout? {
-  require lines >= 2
+  require lines >= 2, needs.codeword % lines == 0, limit <= needs.delay_limit
 
+  claim is_sound(result, needs)
+  claim if result is some(found) { found.delay <= limit }
+  claim every step: Count {
+    if meaning.delay(needs.codeword, :staggered(lines, step)) <= limit {
+      is_as_good(result, needs, :staggered(lines, step))
+    }
+  }
+
+  proof steps_are_ordered(needs, lines, limit)
   var too_short = 0, enough = try Count.of(limit / lines / (lines - 1))
   var best = try surviving(needs, :staggered(lines, enough))
   while too_short + 1 < enough {
+    invariant 0 <= too_short < enough <= limit / lines / (lines - 1)
+    invariant is_sound(best, needs) and best.shape == :staggered(lines, enough)
+    invariant every less: Count {
+      if less <= too_short { not qualifies(needs, :staggered(lines, less)) }
+    }
+
     step = (too_short + enough) / 2
     if surviving(needs, :staggered(lines, step)) is some(found) {
       best = found
@@ -74,12 +128,65 @@ fn least_step(needs: Needs, lines: Count, limit: Size) -> Layout? {
 }
 
 fn surviving(needs: Needs, shape: Shape) -> Layout? {
+  claim (result is not none) == qualifies(needs, shape)
+  claim if result is some(found) { found.codeword == needs.codeword and found.shape == shape }
+
   layout = try within(needs.delay_limit, needs.codeword, shape)
   if layout.survives(needs.burst, needs.strength) { layout } else { none }
 }
 
 // Returns none if there's no such layout, or if its delay is over the limit.
 fn within(limit: Size, codeword: Count, shape: Shape) -> Layout? {
+  claim (result is not none)
+    == (meaning.suits(codeword, shape) and meaning.delay(codeword, shape) <= limit)
+  claim if result is some(found) { found.codeword == codeword and found.shape == shape }
+
   layout = Layout(codeword, shape) catch _ { return none }
   if layout.delay <= limit { layout } else { none }
+}
+
+spec fn is_deep_enough(needs: Needs, depth: Int) -> Bool {
+  needs.codeword <= needs.strength or needs.burst <= needs.strength * depth
+}
+
+spec fn survives(needs: Needs, shape: Shape) -> Bool {
+  meaning.survives(needs.codeword, shape, needs.burst, needs.strength)
+}
+
+// Where a codeword's symbols are evenly spaced, the depth alone decides.
+proof fn deep_enough(needs: Needs) {
+  claim every depth: Count {
+    survives(needs, :rectangular(depth)) == is_deep_enough(needs, depth)
+  } by {
+    gaps.evenly_spaced(needs.codeword, :rectangular(depth), depth, needs.burst, needs.strength)
+  }
+
+  claim every depth: Count {
+    survives(needs, :helical(depth)) == is_deep_enough(needs, depth)
+  } by {
+    gaps.evenly_spaced(needs.codeword, :helical(depth), depth, needs.burst, needs.strength)
+  }
+
+  claim every step: Count {
+    survives(needs, :staggered(1, step)) == is_deep_enough(needs, 1)
+  } by {
+    gaps.evenly_spaced(needs.codeword, :staggered(1, step), 1, needs.burst, needs.strength)
+  }
+}
+
+proof fn steps_are_ordered(needs: Needs, lines: Count, limit: Size) {
+  require lines >= 2, needs.codeword % lines == 0
+
+  claim every step: Count {
+    (meaning.delay(needs.codeword, :staggered(lines, step)) <= limit)
+      == (step <= limit / lines / (lines - 1))
+  }
+
+  claim every step: Count, longer: Count {
+    if step <= longer and survives(needs, :staggered(lines, step)) {
+      survives(needs, :staggered(lines, longer))
+    }
+  } by {
+    steps.longer_is_no_worse(needs.codeword, lines, step, longer, needs.burst, needs.strength)
+  }
 }

@@ -1,6 +1,6 @@
 // A burst's damage can be read from the gaps between a codeword's places, once those are sorted.
 
-import ../layout { Shape }
+import ../layout { Count, Shape }
 import ../meaning { Position }
 
 // Whether each offset is at least `burst` after the one that's `strength` before it.
@@ -43,6 +43,26 @@ pub proof fn gaps_decide(
       prove meaning.damage(n, shape, from.value, burst) > strength
     }
   }
+}
+
+pub proof fn evenly_spaced(n: Count, shape: Shape, depth: Count, burst: Size, strength: Size) {
+  require shape == :rectangular(depth)
+    or shape == :helical(depth)
+    or (depth == 1 and shape is :staggered(1, _))
+
+  claim meaning.survives(n, shape, burst, strength) == (n <= strength or burst <= strength * depth)
+
+  offsets = range_list(0, n).map(symbol => symbol * depth)
+  gaps_decide(n, shape, offsets, offsets, burst, strength)
+  if strength < n { prove offsets[strength] - offsets[0] == strength * depth }
+}
+
+pub proof fn some_damage(n: Count, shape: Shape, burst: Count) {
+  claim not meaning.survives(n, shape, burst, 0)
+
+  first = Position { value: 0 }
+  range_list_join(0, 1, n)
+  prove meaning.damage(n, shape, first.value, burst) > 0
 }
 
 spec fn is_ordered(offsets: [Int]) -> Bool {
