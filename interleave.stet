@@ -37,6 +37,8 @@ Refusal is Shown {
 // Returns the layout of least delay that meets the needs. A tie goes to the family that `compare`
 // lists first.
 pub fn design(needs: Needs) -> Layout fails Refusal {
+  claim never panics
+  claim terminates
   claim if succeeds {
     result.codeword == needs.codeword and meaning.qualifies(needs, result.shape)
   }

@@ -28,6 +28,7 @@ pub type Receiver {
   // How many symbols have been taken from the wire, including filler.
   pub readonly position: Size = 0,
 }
+  claim if @ahead is some(mark) { mark.at > @position }
 
 // Allocates the one buffer, with room for the first layout and for each of the later ones.
 pub fn Receiver.new(layout: Layout, later: [Layout] = []) -> Receiver {
@@ -39,6 +40,9 @@ pub fn Receiver.layout(self) -> Layout { @shuffler.layout }
 // Has the receiver change layouts when the wire reaches the mark. It has to be given each mark in
 // turn, once it has reached the one before, and before it goes past this one.
 pub fn Receiver.follow(edit self, mark: Mark) fails BadMark {
+  claim never allocates
+  claim if fails { identical(self, old self) }
+
   if mark.number != @marks_passed + Int(@ahead is not none) { fail :out_of_turn }
   if @ahead is not none { fail :too_soon }
   if mark.at < @position { fail :too_late }
@@ -47,8 +51,7 @@ pub fn Receiver.follow(edit self, mark: Mark) fails BadMark {
   if carried < 0 or carried % @layout().codeword != 0 { fail :misplaced }
   if not @shuffler.has_room_for(mark.next) { fail :no_room }
 
-  @ahead = mark
-  @change_if_due()
+  if mark.at == @position { @change(mark) } else { @ahead = mark }
 }
 
 // Takes any number of symbols from the wire, overwrites the first of them with the sender's symbols
@@ -56,8 +59,13 @@ pub fn Receiver.follow(edit self, mark: Mark) fails BadMark {
 pub fn Receiver.receive(edit self, edit bytes: [u8], edit flags: [Bool]) -> Size {
   require flags.size == bytes.size
 
+  claim never allocates
+  claim result <= bytes.size and @position == old @position + bytes.size
+
   var count = 0, done = 0
   while done < bytes.size {
+    decreases bytes.size - done
+
     left = bytes.size - done
     size = if @ahead is some(mark) { min(left, mark.at - @position) } else { left }
     end = done + size
@@ -72,18 +80,21 @@ pub fn Receiver.receive(edit self, edit bytes: [u8], edit flags: [Bool]) -> Size
 
     count += end - first
     done = end
-    @position += size
-    @change_if_due()
+    if @ahead is some(mark) and mark.at == @position + size {
+      @change(mark)
+    } else {
+      @position += size
+    }
   }
 
   count
 }
 
-fn Receiver.change_if_due(edit self) {
-  if @ahead is some(mark) and mark.at == @position {
-    @shuffler.restart(mark.next)
-    @start = @position
-    @marks_passed += 1
-    @ahead = none
-  }
+// Moves to a mark, and starts its layout.
+fn Receiver.change(edit self, mark: Mark) {
+  @shuffler.restart(mark.next)
+  @ahead = none
+  @marks_passed += 1
+  @start = mark.at
+  @position = mark.at
 }

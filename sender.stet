@@ -41,6 +41,12 @@ pub fn Sender.layout(self) -> Layout { @shuffler.layout }
 pub fn Sender.send(edit self, edit bytes: [u8], edit flags: [Bool]) fails SendError {
   require flags.size == bytes.size
 
+  claim never allocates
+  claim succeeds == (old @phase is :open)
+  claim if fails {
+    identical(self, old self) and bytes == old bytes and flags == old flags
+  }
+
   @check_open()
   @pass(edit bytes, edit flags)
 }
@@ -49,6 +55,9 @@ pub fn Sender.send(edit self, edit bytes: [u8], edit flags: [Bool]) fails SendEr
 // starts once `drain` has given all that's owed, so no codeword is split between the two. Changing
 // to the same layout pushes out what's held, as before a pause.
 pub fn Sender.change(edit self, next: Layout) -> Mark fails SendError {
+  claim never allocates
+  claim if fails { identical(self, old self) }
+
   @check_open()
   if (@position - @start) % @layout().codeword != 0 { fail :mid_codeword }
   if not @shuffler.has_room_for(next) { fail :no_room }
@@ -62,6 +71,10 @@ pub fn Sender.change(edit self, next: Layout) -> Mark fails SendError {
 
 // Ends the stream, even partway through a codeword. `drain` then gives the rest of the wire.
 pub fn Sender.finish(edit self) fails SendError {
+  claim never allocates
+  claim succeeds == (old @phase is :open)
+  claim if fails { identical(self, old self) }
+
   @check_open()
   @phase = :finishing(@position + @layout().delay)
 }
@@ -70,6 +83,9 @@ pub fn Sender.finish(edit self) fails SendError {
 // room given only when there's no more, and it's the layout's delay in all.
 pub fn Sender.drain(edit self, edit bytes: [u8], edit flags: [Bool]) -> Size {
   require flags.size == bytes.size
+
+  claim never allocates
+  claim result == min((old self).owed(), bytes.size)
 
   count = min(@owed(), bytes.size)
   bytes[..count].fill(0)
