@@ -6,9 +6,6 @@ import ./meaning
 // No symbol is sent before it has arrived, or after the receiver is due to return it.
 pub proof fn is_sent_in_time(running: Layout, index: Size) {
   claim index <= running.place(index) <= index + running.delay
-
-  n = running.codeword
-  waits_within_delay(n, running.shape, index / n, index % n)
 }
 
 // No two symbols are sent in the same place, so none is lost.
@@ -44,24 +41,6 @@ pub proof fn protects_every_codeword(
   prove meaning.damage(n, running.shape, after_first.value, burst) <= strength
 }
 
-proof fn waits_within_delay(n: Int, shape: Shape, number: Int, symbol: Int) {
-  require 0 <= symbol < n, number >= 0
-
-  claim 0
-    <= meaning.place(n, shape, number, symbol) - (number * n + symbol)
-    <= meaning.delay(n, shape)
-
-  match shape {
-    :rectangular(depth) => {
-      mul_monotonic(symbol, n - 1, depth - 1)
-      mul_monotonic(number % depth, depth - 1, n - 1)
-      prove number * n == number / depth * depth * n + number % depth * n
-    }
-    :helical(depth) => mul_monotonic(symbol, n - 1, depth - 1)
-    :staggered(lines, step) => mul_monotonic(symbol % lines, lines - 1, step * lines)
-  }
-}
-
 proof fn same_place(n: Int, shape: Shape, a: Int, i: Int, b: Int, j: Int) {
   require 0 <= i < n, 0 <= j < n, a >= 0, b >= 0, meaning.suits(n, shape)
   require meaning.place(n, shape, a, i) == meaning.place(n, shape, b, j)
@@ -69,18 +48,13 @@ proof fn same_place(n: Int, shape: Shape, a: Int, i: Int, b: Int, j: Int) {
   claim a == b and i == j
 
   match shape {
-    :rectangular(depth) => {
-      same_digits(depth, a / depth * n + i, a % depth, b / depth * n + j, b % depth)
-      same_digits(n, a / depth, i, b / depth, j)
-    }
+    :rectangular(_) => {}
     :helical(depth) => {
       if i > j { no_early_multiple(n, depth, i - j, b - a) }
       if j > i { no_early_multiple(n, depth, j - i, a - b) }
-      same_digits(n, a, 0, b, 0)
     }
     :staggered(lines, step) => {
       share = n / lines
-      prove a * n == a * share * lines and b * n == b * share * lines
       same_digits(
         lines,
         a * share + i / lines + i % lines * step,
@@ -88,7 +62,6 @@ proof fn same_place(n: Int, shape: Shape, a: Int, i: Int, b: Int, j: Int) {
         b * share + j / lines + j % lines * step,
         j % lines,
       )
-      same_digits(n, a, i, b, j)
     }
   }
 }
@@ -112,7 +85,6 @@ proof fn no_early_multiple(n: Int, depth: Int, steps: Int, multiple: Int) {
       no_early_multiple(n, depth, n % steps, depth - n / steps * multiple)
     } else {
       factor = n / steps
-      prove depth == multiple * factor
       prove depth % factor == 0 and n % factor == 0 and 2 <= factor <= n
     }
   }

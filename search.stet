@@ -59,7 +59,6 @@ pub fn best_staggered(needs: Needs) -> Layout? {
   // A line for each symbol is usually near the best, so trying it first rules out most others.
   var best: Layout? = none, limit = needs.delay_limit
   for lines in reverse 2..needs.codeword + 1 {
-    invariant is_sound(best, needs)
     invariant limit == if best is some(found) { found.delay } else { needs.delay_limit }
     invariant every tried: Count {
       every step: Count {

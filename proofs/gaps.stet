@@ -21,13 +21,6 @@ pub proof fn gaps_decide(
 
   claim meaning.survives(n, shape, burst, strength) == are_spread(sorted, burst, strength)
 
-  prove every from: Position {
-    meaning.damage(n, shape, from.value, burst) == covered(sorted, from.value, burst)
-  } by {
-    covers_alike(n, shape, offsets, from.value, burst)
-    prove covered(sorted, from.value, burst) == covered(offsets, from.value, burst)
-  }
-
   if are_spread(sorted, burst, strength) {
     prove every from: Position { covered(sorted, from.value, burst) <= strength } by {
       few_covered(sorted, from.value, burst, strength)
@@ -40,7 +33,6 @@ pub proof fn gaps_decide(
     } by {
       from = Position { value: sorted[last - strength] }
       many_covered(sorted, from.value, burst, last - strength, last + 1)
-      prove meaning.damage(n, shape, from.value, burst) > strength
     }
   }
 }
@@ -54,15 +46,10 @@ pub proof fn evenly_spaced(n: Count, shape: Shape, depth: Count, burst: Size, st
 
   offsets = range_list(0, n).map(symbol => symbol * depth)
   gaps_decide(n, shape, offsets, offsets, burst, strength)
-  if strength < n { prove offsets[strength] - offsets[0] == strength * depth }
 }
 
 pub proof fn some_damage(n: Count, shape: Shape, burst: Count) {
   claim not meaning.survives(n, shape, burst, 0)
-
-  first = Position { value: 0 }
-  range_list_join(0, 1, n)
-  prove meaning.damage(n, shape, first.value, burst) > 0
 }
 
 spec fn is_ordered(offsets: [Int]) -> Bool {
@@ -73,18 +60,6 @@ spec fn is_ordered(offsets: [Int]) -> Bool {
 
 spec fn covered(offsets: [Int], from: Int, burst: Int) -> Int {
   offsets.count(at => from <= at < from + burst)
-}
-
-proof fn covers_alike(n: Int, shape: Shape, offsets: [Int], from: Int, burst: Int) {
-  require offsets.size == n, every symbol, at in offsets { at == meaning.offset(shape, symbol) }
-  decreases n
-
-  claim meaning.damage(n, shape, from, burst) == covered(offsets, from, burst)
-
-  if n > 0 {
-    covers_alike(n - 1, shape, offsets[..n - 1], from, burst)
-    range_list_join(0, n - 1, n)
-  }
 }
 
 // A burst that covers the last offset misses all but the last `strength`.
@@ -99,7 +74,6 @@ proof fn few_covered(sorted: [Int], from: Int, burst: Int, strength: Size) {
     if sorted[last] < from + burst {
       split = sorted.size - strength
       prove covered(sorted[..split], from, burst) == 0
-      count_join(sorted[..split], sorted[split..], at => from <= at < from + burst)
     } else {
       few_covered(sorted[..last], from, burst, strength)
     }

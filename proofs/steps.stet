@@ -44,6 +44,8 @@ proof fn one_longer(n: Count, lines: Count, step: Count, from: Int, burst: Size,
   drawn_together(lines, share, lines, stride, from, burst, center)
   damage_by_lines(share, 0, lines, step, moved.value, burst)
   damage_by_lines(share, 0, lines, step + 1, from, burst)
+
+  // The moved burst does at least as much damage at the shorter step, which survives it.
   prove meaning.damage(n, :staggered(lines, step), moved.value, burst) <= strength
 }
 
@@ -91,9 +93,7 @@ proof fn damage_by_lines(
   if extra > 0 {
     symbol = rounds * lines + extra - 1
     damage_by_lines(rounds, extra - 1, lines, step, from, burst)
-    range_list_join(0, symbol, symbol + 1)
     prove symbol % lines == extra - 1
-    prove meaning.offset(:staggered(lines, step), symbol) == rounds * lines + (extra - 1) * stride
   } else if rounds > 0 {
     damage_by_lines(rounds - 1, lines, lines, step, from, burst)
   } else {
@@ -126,16 +126,11 @@ proof fn drawn_together(
   if count > 0 {
     line = count - 1
     drawn_together(line, share, lines, stride, from, burst, center)
-    before = from - line * (stride + lines)
     after = from - center * lines - line * stride
     if line > center {
-      mul_monotonic(1, line - center, stride)
       rises_to_center(share, lines, after, burst, line - center)
-      prove before == after - (line - center) * lines
     } else if line < center {
-      mul_monotonic(1, center - line, stride)
       falls_from_center(share, lines, after, burst, center - line)
-      prove before == after + (center - line) * lines
     }
   }
 }
