@@ -48,7 +48,7 @@ pub simd fn store_in_order(edit cells: [u8], bytes: [u8], flags: [Bool]) {
 
 // Stores a piece of the stream, whose first symbol is at position `from` in the grid.
 pub fn scatter(edit cells: [u8], table: [u8], from: Size, bytes: [u8], flags: [Bool]) {
-  require flags.size == bytes.size
+  require flags.size == bytes.size, has_rows_for(cells, table, from + bytes.size)
 
   each_part(table, from, bytes.size, (start, end, row_at, entries) => {
     if end - start > entries.size / entry_size {
@@ -61,7 +61,7 @@ pub fn scatter(edit cells: [u8], table: [u8], from: Size, bytes: [u8], flags: [B
 
 // Loads a piece of the stream, whose first symbol is at position `from` in the grid.
 pub fn gather(cells: [u8], table: [u8], from: Size, edit bytes: [u8], edit flags: [Bool]) {
-  require flags.size == bytes.size
+  require flags.size == bytes.size, has_rows_for(cells, table, from + bytes.size)
 
   each_part(table, from, bytes.size, (start, end, row_at, entries) => {
     if end - start > entries.size / entry_size {
@@ -70,6 +70,11 @@ pub fn gather(cells: [u8], table: [u8], from: Size, edit bytes: [u8], edit flags
       gather_row(cells[row_at..], entries, edit bytes[start..end], edit flags[start..end])
     }
   })
+}
+
+// Whether the grid has a column, and there are cells for a column that reaches as far as `end`.
+fn has_rows_for(cells: [u8], table: [u8], end: Int) -> Bool {
+  width_of(table) >= 1 and end.ceil_div(width_of(table)) <= cells.size / cell_size
 }
 
 // Cuts a piece into bands if it's large enough, or else into rows. `visit` gets each part's range
