@@ -78,6 +78,7 @@ fn delay_of(codeword: Count, shape: Shape) -> Size? {
 
 // Returns the position on the wire of the symbol at `index`. Both count from the layout's start.
 pub fn Layout.place(self, index: Size) -> Int {
+  claim never panics
   claim result == meaning.place(@codeword, @shape, index / @codeword, index % @codeword)
 
   @start_of(index / @codeword) + @offset_of(index % @codeword)
