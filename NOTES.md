@@ -12,3 +12,11 @@
 4. A symbol comes back after exactly the delay that its layout states.
 5. Once a sender or a receiver is made, it takes no more memory.
 6. A call that's refused changes nothing.
+
+## Other rules
+- If layouts tie for the least delay, rectangular is chosen before helical, and helical before staggered. Among staggered ones, the one with the fewest lines is chosen.
+- If the code can mend the burst with no spreading, the choice is `:rectangular(1)`, which has no delay and no buffer.
+- Filler is a zero byte that isn't in doubt. Damage to it is ignored.
+- A stream may be finished partway through a codeword, but a layout can only be changed between codewords. The next layout may be for codewords of another length.
+- A finished sender can't be used again. To push out what's held and then carry on, change to the same layout.
+- A mark that's repeated, out of order, already passed, or not at the end of a codeword is refused.
