@@ -49,6 +49,18 @@ pub fn design(needs: Needs) -> Layout fails Refusal {
     }
   }
 
+  claim every rival: Shape {
+    if meaning.qualifies(needs, rival) { succeeds and meaning.comes_first(result, rival) }
+  }
+
+  // A code that needs no help gets no delay and no buffer.
+  claim if min(needs.burst, needs.codeword) <= needs.strength {
+    succeeds and result.shape == :rectangular(1)
+  }
+
+  // Every other refusal is :over_delay_limit.
+  claim (fails :no_strength) == (needs.strength == 0 and needs.burst > 0)
+
   prove every rival: Shape {
     if needs.strength == 0 and needs.burst > 0 { not meaning.qualifies(needs, rival) }
   } by {
@@ -63,9 +75,17 @@ pub fn design(needs: Needs) -> Layout fails Refusal {
 // if none of its layouts meets the needs.
 pub fn compare(needs: Needs) -> List<Layout> {
   claim every found in result { meaning.is_sound(found, needs) }
+  claim every later in 0..result.size {
+    every earlier in 0..later {
+      meaning.family(result[earlier].shape) < meaning.family(result[later].shape)
+    }
+  }
+
   claim every rival: Shape {
     if meaning.qualifies(needs, rival) {
-      any found in result { found.delay <= meaning.delay(needs.codeword, rival) }
+      any found in result {
+        meaning.family(found.shape) == meaning.family(rival) and meaning.comes_first(found, rival)
+      }
     }
   }
 

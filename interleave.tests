@@ -25,6 +25,13 @@ test "a burst that the code can mend unaided costs no delay" {
   expect shape_for(3, strength: 3, burst: no_limit) == :rectangular(1)
 }
 
+test "of staggered layouts that tie, the one with the fewest lines is chosen" {
+  rival = Layout(6, :staggered(3, 1))
+  best = compare(Needs { codeword: 6, strength: 2, burst: 4, delay_limit: no_limit })[2]
+  expect rival.survives(burst: 4, strength: 2) and rival.delay == best.delay
+  expect best.shape == :staggered(2, 3)
+}
+
 test "a code that mends nothing is refused" {
   expect shape_for(255, strength: 0, burst: 1) fails :no_strength
 }
@@ -43,6 +50,10 @@ fn family(shape: Shape) -> Int {
   }
 }
 
+fn lines_of(shape: Shape) -> Int {
+  if shape is :staggered(lines, _) { lines } else { 0 }
+}
+
 test "the choice is the one that trying every plain interleaver makes" {
   limit = 48
   codeword = each(1..=12)
@@ -59,15 +70,17 @@ test "the choice is the one that trying every plain interleaver makes" {
       }
 
       needs = Needs { codeword, strength, burst, delay_limit: limit }
-      least_delays = [0, 1, 2].filter_map(wanted => {
-        qualifying.filter(tried => family(tried.shape) == wanted).map(tried => tried.delay).min()
+      qualifying.sort_by(tried => (tried.delay, family(tried.shape), lines_of(tried.shape)))
+      expect compare(needs) == [0, 1, 2].filter_map(wanted => {
+        qualifying.filter(tried => family(tried.shape) == wanted).first()
       })
 
-      expect compare(needs).map(found => found.delay) == least_delays
-      if least_delays.min() is some(least) {
-        expect design(needs).delay == least and qualifying.has(design(needs))
+      if qualifying.first() is some(best) {
+        expect design(needs) == best
+      } else if strength == 0 {
+        expect design(needs) fails :no_strength
       } else {
-        expect design(needs) fails _
+        expect design(needs) fails :over_delay_limit
       }
     }
   }

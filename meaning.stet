@@ -59,6 +59,27 @@ pub spec fn qualifies(needs: Needs, shape: Shape) -> Bool {
     and survives(needs.codeword, shape, needs.burst, needs.strength)
 }
 
+// The families are numbered in the order that `compare` lists them.
+pub spec fn family(shape: Shape) -> Int {
+  match shape {
+    :rectangular(_) => 0
+    :helical(_) => 1
+    :staggered(_, _) => 2
+  }
+}
+
+// Whether a layout may be chosen ahead of a rival. The least delay wins, then the earliest family,
+// and then the fewest lines.
+pub spec fn comes_first(chosen: Layout, rival: Shape) -> Bool {
+  rival_delay = delay(chosen.codeword, rival)
+  if chosen.delay != rival_delay { return chosen.delay < rival_delay }
+  if chosen.shape is :staggered(lines, _) and rival is :staggered(rival_lines, _) {
+    return lines <= rival_lines
+  }
+
+  family(chosen.shape) <= family(rival)
+}
+
 // Whether a layout that was found, if any, is one that qualifies.
 pub spec fn is_sound(found: Layout?, needs: Needs) -> Bool {
   if found is some(chosen) {
@@ -68,7 +89,5 @@ pub spec fn is_sound(found: Layout?, needs: Needs) -> Bool {
 
 // Whether a search did as well as it would have by choosing the rival.
 pub spec fn is_as_good(found: Layout?, needs: Needs, rival: Shape) -> Bool {
-  if qualifies(needs, rival) {
-    found is some(chosen) and chosen.delay <= delay(needs.codeword, rival)
-  }
+  if qualifies(needs, rival) { found is some(chosen) and comes_first(chosen, rival) }
 }

@@ -19,6 +19,7 @@ pub data Needs {
 
 pub fn best_rectangular(needs: Needs) -> Layout? {
   claim is_sound(result, needs)
+  claim if result is some(found) { found.shape is :rectangular(_) }
   claim every depth: Count { is_as_good(result, needs, :rectangular(depth)) }
 
   proof deep_enough(needs)
@@ -27,6 +28,7 @@ pub fn best_rectangular(needs: Needs) -> Layout? {
 
 pub fn best_helical(needs: Needs) -> Layout? {
   claim is_sound(result, needs)
+  claim if result is some(found) { found.shape is :helical(_) }
   claim every depth: Count { is_as_good(result, needs, :helical(depth)) }
 
   proof deep_enough(needs)
@@ -47,6 +49,7 @@ pub fn best_helical(needs: Needs) -> Layout? {
 
 pub fn best_staggered(needs: Needs) -> Layout? {
   claim is_sound(result, needs)
+  claim if result is some(found) { found.shape is :staggered(_, _) }
   claim every lines: Count {
     every step: Count { is_as_good(result, needs, :staggered(lines, step)) }
   }
@@ -60,6 +63,7 @@ pub fn best_staggered(needs: Needs) -> Layout? {
   var best: Layout? = none, limit = needs.delay_limit
   for lines in reverse 2..needs.codeword + 1 {
     invariant limit == if best is some(found) { found.delay } else { needs.delay_limit }
+    invariant if best is some(found) { found.shape is :staggered(tried, _) and tried >= lines }
     invariant every tried: Count {
       every step: Count {
         if tried >= lines { is_as_good(best, needs, :staggered(tried, step)) }
@@ -97,7 +101,10 @@ fn least_step(needs: Needs, lines: Count, limit: Size) -> Layout? {
   require lines >= 2, needs.codeword % lines == 0, limit <= needs.delay_limit
 
   claim is_sound(result, needs)
-  claim if result is some(found) { found.delay <= limit }
+  claim if result is some(found) {
+    found.delay <= limit and found.shape is :staggered(its_lines, _) and its_lines == lines
+  }
+
   claim every step: Count {
     if meaning.delay(needs.codeword, :staggered(lines, step)) <= limit {
       is_as_good(result, needs, :staggered(lines, step))
