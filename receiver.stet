@@ -29,9 +29,15 @@ pub type Receiver {
   pub readonly position: Size = 0,
 }
   claim if @ahead is some(mark) { mark.at > @position }
+  claim every pub method { @room() == (old self).room() }
+
+// The size in bytes of the one buffer.
+pub spec fn Receiver.room(self) -> Int { @shuffler.room() }
 
 // Allocates the one buffer, with room for the first layout and for each of the later ones.
 pub fn Receiver.new(layout: Layout, later: [Layout] = []) -> Receiver {
+  claim shuffler.is_room_for_largest(result.room(), layout, later)
+
   Receiver { shuffler: Shuffler(layout, later, :receiving) }
 }
 

@@ -28,9 +28,15 @@ pub type Sender {
   // How many symbols have been put on the wire, including filler.
   pub readonly position: Size = 0,
 }
+  claim every pub method { @room() == (old self).room() }
+
+// The size in bytes of the one buffer.
+pub spec fn Sender.room(self) -> Int { @shuffler.room() }
 
 // Allocates the one buffer, with room for the first layout and for each of the later ones.
 pub fn Sender.new(layout: Layout, later: [Layout] = []) -> Sender {
+  claim shuffler.is_room_for_largest(result.room(), layout, later)
+
   Sender { shuffler: Shuffler(layout, later, :sending) }
 }
 

@@ -8,9 +8,23 @@ import ./layout { End, Layout }
 type Route = straight | blocks(Blocks) | delay_lines(DelayLines)
 
 pub type Shuffler { end: End, buffer: List<u8>, route: Route, pub readonly layout: Layout }
+  claim every method { @room() == (old self).room() }
+
+// The size in bytes of the one buffer.
+pub spec fn Shuffler.room(self) -> Int { @buffer.size }
+
+// Whether `room` is just enough for the largest of these layouts.
+pub spec fn is_room_for_largest(room: Int, layout: Layout, later: [Layout]) -> Bool {
+  room >= buffer_size(layout)
+    and (every other in later { room >= buffer_size(other) })
+    and (room == buffer_size(layout) or any other in later { room == buffer_size(other) })
+}
 
 // Returns how many bytes one end needs to run a layout.
 pub fn buffer_size(layout: Layout) -> Int {
+  claim never panics
+  claim result >= 0 and (result == 0) == (layout.delay == 0)
+
   if layout.delay == 0 { return 0 }
   match layout.shape {
     :rectangular(depth) => blocks.buffer_size(layout, depth)
@@ -21,8 +35,14 @@ pub fn buffer_size(layout: Layout) -> Int {
 
 // The buffer is made large enough for each of the later layouts too.
 pub fn Shuffler.new(layout: Layout, later: [Layout], end: End) -> Shuffler {
+  claim is_room_for_largest(result.room(), layout, later)
+
   var size = buffer_size(layout)
-  for other in later { size = max(size, buffer_size(other)) }
+  for at, other in later {
+    invariant is_room_for_largest(size, layout, later[..at])
+
+    size = max(size, buffer_size(other))
+  }
 
   var buffer = List.filled(size, u8(0))
   route = route_for(layout, end, edit buffer)

@@ -184,3 +184,15 @@ test "a mark that the receiver refuses leaves it as it was" {
   expect receiver.follow(Mark { ..good, number: 1, at: 15 }) fails :too_soon
   expect receiver == before
 }
+
+test "an end has room for its largest layout, and for nothing larger" {
+  (small, largest, too_large) =
+    (Layout(3, :helical(2)), Layout(3, :helical(4)), Layout(3, :helical(5)))
+  (first, later) =
+    each((largest, [small, small]), (small, [largest, small]), (small, [largest, largest]))
+
+  var sender = Sender(first, later), receiver = Receiver(first, later)
+  expect sender.change(too_large) fails :no_room
+  expect receiver.follow(Mark { number: 0, at: first.delay, next: too_large }) fails :no_room
+  expect receiver.follow(sender.change(largest)) succeeds
+}
