@@ -41,6 +41,11 @@ pub spec fn offset(shape: Shape, symbol: Int) -> Int {
   }
 }
 
+// Whether a layout can end after this many places: some whole codewords, and then its delay.
+pub spec fn can_end_after(running: Layout, places: Int) -> Bool {
+  places >= running.delay and (places - running.delay) % running.codeword == 0
+}
+
 // A position on the wire, which unlike an Int in code has no limit.
 pub spec data Position { value: Int }
 

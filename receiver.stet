@@ -2,6 +2,7 @@
 
 import ./layout { Layout }
 import ./mark { Mark }
+import ./meaning
 import ./shuffler { Shuffler }
 
 pub type BadMark = too_soon | out_of_turn | too_late | misplaced | no_room
@@ -28,11 +29,28 @@ pub type Receiver {
   // How many symbols have been taken from the wire, including filler.
   pub readonly position: Size = 0,
 }
-  claim if @ahead is some(mark) { mark.at > @position }
+  // A change never cuts a codeword short, or leads to a layout that there's no room for.
+  claim if @ahead is some(mark) {
+    mark.at > @position
+      and mark.number == @marks_passed
+      and meaning.can_end_after(@shuffler.layout, mark.at - @start)
+      and @shuffler.has_room_for(mark.next)
+  }
+
   claim every pub method { @room() == (old self).room() }
 
 // The size in bytes of the one buffer.
 pub spec fn Receiver.room(self) -> Int { @shuffler.room() }
+
+// Why the receiver can't follow this mark now, if it can't.
+pub spec fn Receiver.objection_to(self, mark: Mark) -> BadMark? {
+  due = if @ahead is some(held) { held.number + 1 } else { @marks_passed }
+  if mark.number != due { return :out_of_turn }
+  if @ahead is not none { return :too_soon }
+  if mark.at < @position { return :too_late }
+  if not meaning.can_end_after(@shuffler.layout, mark.at - @start) { return :misplaced }
+  if shuffler.buffer_size(mark.next) > @room() { :no_room } else { none }
+}
 
 // Allocates the one buffer, with room for the first layout and for each of the later ones.
 pub fn Receiver.new(layout: Layout, later: [Layout] = []) -> Receiver {
@@ -47,7 +65,10 @@ pub fn Receiver.layout(self) -> Layout { @shuffler.layout }
 // turn, once it has reached the one before, and before it goes past this one.
 pub fn Receiver.follow(edit self, mark: Mark) fails BadMark {
   claim never allocates
-  claim if fails { identical(self, old self) }
+  claim succeeds == ((old self).objection_to(mark) is none)
+  claim if fails reason {
+    reason == (old self).objection_to(mark) and identical(self, old self)
+  }
 
   if mark.number != @marks_passed + Int(@ahead is not none) { fail :out_of_turn }
   if @ahead is not none { fail :too_soon }

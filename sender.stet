@@ -2,6 +2,7 @@
 
 import ./layout { Layout }
 import ./mark { Mark }
+import ./meaning
 import ./shuffler { Shuffler }
 
 pub type SendError = finished | undrained | mid_codeword | no_room
@@ -28,10 +29,35 @@ pub type Sender {
   // How many symbols have been put on the wire, including filler.
   pub readonly position: Size = 0,
 }
+  claim @start <= @position
+  claim if @phase is :finishing(at) { at >= @position }
+  // A change never cuts a codeword short, or leads to a layout that there's no room for.
+  claim if @phase is :changing(mark) {
+    mark.at >= @position
+      and meaning.can_end_after(@shuffler.layout, mark.at - @start)
+      and @shuffler.has_room_for(mark.next)
+  }
+
   claim every pub method { @room() == (old self).room() }
 
 // The size in bytes of the one buffer.
 pub spec fn Sender.room(self) -> Int { @shuffler.room() }
+
+// Why the sender can't take more symbols, if it can't.
+pub spec fn Sender.closure(self) -> SendError? {
+  match @phase {
+    :open => none
+    :changing(_) => :undrained
+    :finishing(_) => :finished
+  }
+}
+
+// Why it can't change to this layout now, if it can't.
+pub spec fn Sender.objection_to(self, next: Layout) -> SendError? {
+  if @closure() is some(reason) { return reason }
+  if (@position - @start) % @shuffler.layout.codeword != 0 { return :mid_codeword }
+  if shuffler.buffer_size(next) > @room() { :no_room } else { none }
+}
 
 // Allocates the one buffer, with room for the first layout and for each of the later ones.
 pub fn Sender.new(layout: Layout, later: [Layout] = []) -> Sender {
@@ -48,7 +74,8 @@ pub fn Sender.send(edit self, edit bytes: [u8], edit flags: [Bool]) fails SendEr
   require flags.size == bytes.size
 
   claim never allocates
-  claim succeeds == (old @phase is :open)
+  claim succeeds == ((old self).closure() is none)
+  claim if fails reason { reason == (old self).closure() }
   claim if fails {
     identical(self, old self) and bytes == old bytes and flags == old flags
   }
@@ -62,7 +89,16 @@ pub fn Sender.send(edit self, edit bytes: [u8], edit flags: [Bool]) fails SendEr
 // to the same layout pushes out what's held, as before a pause.
 pub fn Sender.change(edit self, next: Layout) -> Mark fails SendError {
   claim never allocates
-  claim if fails { identical(self, old self) }
+  claim succeeds == ((old self).objection_to(next) is none)
+  claim if fails reason {
+    reason == (old self).objection_to(next) and identical(self, old self)
+  }
+
+  claim if succeeds {
+    result.number == old @marks_made
+      and result.at == @position + (old self).layout().delay
+      and result.next == next
+  }
 
   @check_open()
   if (@position - @start) % @layout().codeword != 0 { fail :mid_codeword }
@@ -78,8 +114,8 @@ pub fn Sender.change(edit self, next: Layout) -> Mark fails SendError {
 // Ends the stream, even partway through a codeword. `drain` then gives the rest of the wire.
 pub fn Sender.finish(edit self) fails SendError {
   claim never allocates
-  claim succeeds == (old @phase is :open)
-  claim if fails { identical(self, old self) }
+  claim succeeds == ((old self).closure() is none)
+  claim if fails reason { reason == (old self).closure() and identical(self, old self) }
 
   @check_open()
   @phase = :finishing(@position + @layout().delay)
@@ -127,6 +163,8 @@ fn Sender.change_if_due(edit self) {
 }
 
 fn Sender.pass(edit self, edit bytes: [u8], edit flags: [Bool]) {
+  proved require @phase is :open or bytes.size <= @owed()
+
   @shuffler.run(edit bytes, edit flags)
   @position += bytes.size
 }
