@@ -7,6 +7,8 @@
 // are transposed in vector registers. The table has entries for two rows, so that a band can start
 // in any column and still find its entries side by side.
 
+part proofs/grid
+
 pub const cell_size = 2
 pub const band_rows = 8
 const tile_width = 16
@@ -20,7 +22,71 @@ pub fn table_size(width: Int) -> Int { 2 * width * entry_size }
 
 fn width_of(table: [u8]) -> Int { table.size / (2 * entry_size) }
 
+// The offset in bytes that an entry of a table names.
+pub spec fn named(table: [u8], number: Int) -> Int {
+  if 0 <= number < table.size / entry_size { table.load_le64(number * entry_size) } else { -1 }
+}
+
+// Whether both of a column's entries say that it starts at this cell.
+pub spec fn starts_at(table: [u8], width: Int, column: Int, cell: Int) -> Bool {
+  named(table, column) == cell * cell_size
+    and named(table, width + column) == (cell + 1) * cell_size
+}
+
+// Whether a table's second row is one cell on from its first.
+pub spec fn is_table(table: [u8]) -> Bool {
+  width = table.size / (2 * entry_size)
+  width >= 1 and table.size == 2 * width * entry_size and every column in 0..width {
+    named(table, width + column) == named(table, column) + cell_size
+  }
+}
+
+// The offset in bytes of the cell for a position in the grid.
+pub spec fn offset_for(table: [u8], position: Int) -> Int {
+  opaque
+  width = table.size / (2 * entry_size)
+  if width == 0 {
+    -1
+  } else {
+    named(table, position % width) + position / width * cell_size
+  }
+}
+
+// Whether the cell at this offset in bytes holds this symbol.
+pub spec fn holds(cells: [u8], offset: Int, byte: u8, flag: Bool) -> Bool {
+  0 <= offset <= cells.size - cell_size and cells[offset] == byte and cells[offset + 1] == u8(flag)
+}
+
+// Whether loading that cell may give this symbol. If the cell's flag isn't 0 or 1, either will do.
+pub spec fn gives(cells: [u8], offset: Int, byte: u8, flag: Bool) -> Bool {
+  0 <= offset <= cells.size - cell_size
+    and cells[offset] == byte
+    and (cells[offset + 1] > 1 or cells[offset + 1] == u8(flag))
+}
+
+// Whether the first `count` symbols of a piece are what their cells give.
+pub spec fn gives_piece(
+  cells: [u8],
+  table: [u8],
+  from: Int,
+  bytes: [u8],
+  flags: [Bool],
+  count: Int,
+) -> Bool {
+  require count <= bytes.size, count <= flags.size
+
+  every at in 0..count {
+    gives(cells, offset_for(table, from + at), bytes[at], flags[at])
+  }
+}
+
 pub fn set_start(edit table: [u8], column: Size, cell: Size) {
+  spec width = (old table).size / (2 * entry_size)
+  claim if column < width { starts_at(table, width, column, cell) }
+  claim every other in 0..2 * width {
+    other == column or other == width + column or named(table, other) == named(old table, other)
+  }
+
   table.store_le64(column * entry_size, u64(cell * cell_size))
   table.store_le64((width_of(table) + column) * entry_size, u64((cell + 1) * cell_size))
 }
@@ -28,7 +94,7 @@ pub fn set_start(edit table: [u8], column: Size, cell: Size) {
 // Returns the offset in bytes of the cell that an entry names. This one test stands for the several
 // guards that using the offset would otherwise need.
 inline fn entry(table: [u8], number: Int, greatest: Size) -> Size {
-  claim result <= greatest
+  claim result <= greatest and result == named(table, number)
 
   offset = table.load_le64(number * entry_size)
   if offset > u64(greatest) { panic("a table names a cell that's outside the buffer") }
@@ -50,7 +116,7 @@ pub simd fn store_in_order(edit cells: [u8], bytes: [u8], flags: [Bool]) {
 pub fn scatter(edit cells: [u8], table: [u8], from: Size, bytes: [u8], flags: [Bool]) {
   require flags.size == bytes.size, has_rows_for(cells, table, from + bytes.size)
 
-  each_part(table, from, bytes.size, (start, end, row_at, entries) => {
+  each_part(table, from, bytes.size, (_done, start, end, row_at, entries) => {
     if end - start > entries.size / entry_size {
       scatter_band(edit cells[row_at..], entries, bytes[start..end], flags[start..end])
     } else {
@@ -63,7 +129,17 @@ pub fn scatter(edit cells: [u8], table: [u8], from: Size, bytes: [u8], flags: [B
 pub fn gather(cells: [u8], table: [u8], from: Size, edit bytes: [u8], edit flags: [Bool]) {
   require flags.size == bytes.size, has_rows_for(cells, table, from + bytes.size)
 
-  each_part(table, from, bytes.size, (start, end, row_at, entries) => {
+  claim if is_table(table) { gives_piece(cells, table, from, bytes, flags, bytes.size) }
+
+  each_part(table, from, bytes.size, (done, start, end, row_at, entries) => {
+    invariant if is_table(table) {
+      gives_piece(cells, table, from, bytes, flags, min(done, bytes.size))
+    }
+
+    prove if is_table(table) {
+      names_part(table, from + start, end - start, row_at, entries)
+    }
+
     if end - start > entries.size / entry_size {
       gather_band(cells[row_at..], entries, edit bytes[start..end], edit flags[start..end])
     } else {
@@ -77,9 +153,10 @@ fn has_rows_for(cells: [u8], table: [u8], end: Int) -> Bool {
   width_of(table) >= 1 and end.ceil_div(width_of(table)) <= cells.size / cell_size
 }
 
-// Cuts a piece into bands if it's large enough, or else into rows. `visit` gets each part's range
-// in the piece, the offset in bytes of its first row, and the table's entries for that row.
-inline fn each_part(table: [u8], from: Size, count: Size, visit: fn(Int, Int, Int, [u8])) {
+// Cuts a piece into bands if it's large enough, or else into rows. `visit` gets how many symbols
+// are done, the next part's range in the piece, the offset in bytes of its first row, and the
+// table's entries for that row.
+inline fn each_part(table: [u8], from: Size, count: Size, visit: fn(Int, Int, Int, Int, [u8])) {
   width = width_of(table)
   band = band_rows * width
   is_banded = width >= tile_width and count >= band
@@ -89,7 +166,8 @@ inline fn each_part(table: [u8], from: Size, count: Size, visit: fn(Int, Int, In
     end = if is_banded { start + band } else { min(start + width, count) }
     column = (from + start) % width
     entries = table[column * entry_size..(column + min(width, end - start)) * entry_size]
-    visit(start, end, (from + start) / width * cell_size, entries)
+    proof if is_table(table) { entries_name_part(table, from + start, end - start) }
+    visit(next, start, end, (from + start) / width * cell_size, entries)
   }
 }
 
@@ -104,14 +182,19 @@ fn scatter_row(edit cells: [u8], entries: [u8], bytes: [u8], flags: [Bool]) {
 fn gather_row(cells: [u8], entries: [u8], edit bytes: [u8], edit flags: [Bool]) {
   require flags.size == bytes.size, entries.size == bytes.size * entry_size, cells.size >= cell_size
 
+  claim every at in 0..bytes.size { gives(cells, named(entries, at), bytes[at], flags[at]) }
+
   for column in 0..bytes.size {
+    invariant every at in 0..column { gives(cells, named(entries, at), bytes[at], flags[at]) }
+
     cell = cells.load_le16(entry(entries, column, cells.size - cell_size))
     bytes[column] = u8.wrap(cell)
     flags[column] = cell > 0xff
   }
 }
 
-type Tile = [[u16; tile_width]; band_rows]
+type TileRow = [u16; tile_width]
+type Tile = [TileRow; band_rows]
 
 simd fn scatter_band(edit cells: [u8], entries: [u8], bytes: [u8], flags: [Bool]) {
   require flags.size == bytes.size, bytes.size >= band_rows * tile_width
@@ -142,35 +225,92 @@ simd fn gather_band(cells: [u8], entries: [u8], edit bytes: [u8], edit flags: [B
   require flags.size == bytes.size, bytes.size >= band_rows * tile_width
   require entries.size == bytes.size / band_rows * entry_size, cells.size >= run_size
 
+  claim every row in 0..band_rows {
+    gives_row(cells, entries, bytes, flags, row, bytes.size / band_rows)
+  }
+
   width = bytes.size / band_rows
   for next in 0..width by tile_width {
+    invariant every row in 0..band_rows {
+      gives_row(cells, entries, bytes, flags, row, min(next, width))
+    }
+
     column = min(next, width - tile_width)
-    var tile: Tile = [[0; tile_width]; band_rows]
-    for row in 0..band_rows {
-      left = entry(entries, column + row, cells.size - run_size)
-      right = entry(entries, column + row + 8, cells.size - run_size)
-      left_run = cells[left..left + run_size]
-      right_run = cells[right..right + run_size]
-      for k in 0..tile_width {
-        tile[row][k] = if k < 8 {
-          left_run.load_le16(k * cell_size)
-        } else {
-          right_run.load_le16((k - 8) * cell_size)
-        }
+    turned = transposed(load_columns(cells, entries, column))
+    prove every row in 0..band_rows {
+      every k in 0..tile_width {
+        has_cell(cells, named(entries, column + k) + row * cell_size, turned[row][k])
       }
     }
 
-    turned = transposed(tile)
     for row in 0..band_rows {
-      at = row * width + column
-      for k in 0..tile_width { bytes[at + k] = u8.wrap(turned[row][k]) }
-      for k in 0..tile_width { flags[at + k] = (turned[row][k] >> 8) & 1 == 1 }
+      invariant every other in 0..band_rows {
+        gives_row(
+          cells,
+          entries,
+          bytes,
+          flags,
+          other,
+          if other < row { column + tile_width } else { next },
+        )
+      }
+
+      split_row(turned[row], edit bytes, edit flags, row * width + column)
     }
   }
 }
 
+// Each row of the result has two columns of a band, which are 8 apart.
+inline fn load_columns(cells: [u8], entries: [u8], column: Size) -> Tile {
+  require cells.size >= run_size
+
+  claim every row in 0..band_rows { has_runs(cells, entries, column + row, result[row]) }
+
+  var tile: Tile = [[0; tile_width]; band_rows]
+  for row in 0..band_rows {
+    invariant every done in 0..row { has_runs(cells, entries, column + done, tile[done]) }
+
+    left = entry(entries, column + row, cells.size - run_size)
+    right = entry(entries, column + row + 8, cells.size - run_size)
+    left_run = cells[left..left + run_size]
+    right_run = cells[right..right + run_size]
+    for k in 0..tile_width {
+      tile[row][k] = if k < 8 {
+        left_run.load_le16(k * cell_size)
+      } else {
+        right_run.load_le16((k - 8) * cell_size)
+      }
+    }
+  }
+
+  tile
+}
+
+inline fn split_row(row: TileRow, edit bytes: [u8], edit flags: [Bool], at: Size) {
+  require flags.size == bytes.size, at + tile_width <= bytes.size
+
+  claim every i in 0..bytes.size {
+    if at <= i < at + tile_width {
+      bytes[i] == row[i - at] % 256 and flags[i] == (row[i - at] / 256 % 2 == 1)
+    } else {
+      bytes[i] == (old bytes)[i] and flags[i] == (old flags)[i]
+    }
+  }
+
+  for k in 0..tile_width { bytes[at + k] = u8.wrap(row[k]) }
+  for k in 0..tile_width { flags[at + k] = (row[k] >> 8) & 1 == 1 }
+}
+
 // Transposes the left and right halves of a tile separately, each as a square of 8 by 8.
-inline fn transposed(tile: Tile) -> Tile { zipped(zipped(zipped(tile))) }
+inline fn transposed(tile: Tile) -> Tile {
+  claim every row in 0..band_rows {
+    every k in 0..tile_width {
+      result[row][k] == if k < 8 { tile[k][row] } else { tile[k - 8][row + 8] }
+    }
+  }
+
+  zipped(zipped(zipped(tile)))
+}
 
 // Merges each of the top four rows with the one four below it, a cell from each in turn. Each row
 // of the result takes one unpack instruction.
