@@ -80,6 +80,38 @@ pub spec fn gives_piece(
   }
 }
 
+// Whether the first `count` symbols of a piece are in their cells.
+pub spec fn holds_piece(
+  cells: [u8],
+  table: [u8],
+  from: Int,
+  bytes: [u8],
+  flags: [Bool],
+  count: Int,
+) -> Bool {
+  require count <= bytes.size, count <= flags.size
+
+  every at in 0..count {
+    holds(cells, offset_for(table, from + at), bytes[at], flags[at])
+  }
+}
+
+// Whether no two of the positions from..to have cells that overlap.
+pub spec fn cells_are_apart(table: [u8], from: Int, to: Int) -> Bool {
+  every a in from..to {
+    every b in from..to {
+      a == b or (offset_for(table, a) - offset_for(table, b)).abs() >= cell_size
+    }
+  }
+}
+
+// Whether each byte is as it was, unless it's in the cell for one of the positions from..to.
+pub spec fn only_cells_changed(cells: [u8], before: [u8], table: [u8], from: Int, to: Int) -> Bool {
+  cells.size == before.size and every i in 0..cells.size {
+    cells[i] == before[i] or any at in from..to { 0 <= i - offset_for(table, at) < cell_size }
+  }
+}
+
 pub fn set_start(edit table: [u8], column: Size, cell: Size) {
   spec width = (old table).size / (2 * entry_size)
   claim if column < width { starts_at(table, width, column, cell) }
@@ -101,13 +133,21 @@ inline fn entry(table: [u8], number: Int, greatest: Size) -> Size {
   Int(offset)
 }
 
-inline fn to_cell(byte: u8, flag: Bool) -> u16 { u16(byte) | (u16(flag) << 8) }
+inline fn to_cell(byte: u8, flag: Bool) -> u16 {
+  claim result == byte + 256 * Int(flag)
+
+  u16(byte) | (u16(flag) << 8)
+}
 
 // Stores a piece of the stream in adjacent cells.
 pub simd fn store_in_order(edit cells: [u8], bytes: [u8], flags: [Bool]) {
   require flags.size == bytes.size, cells.size == bytes.size * cell_size
 
+  claim every at in 0..bytes.size { holds(cells, at * cell_size, bytes[at], flags[at]) }
+
   for symbol, byte in bytes {
+    invariant every at in 0..symbol { holds(cells, at * cell_size, bytes[at], flags[at]) }
+
     cells.store_le16(symbol * cell_size, to_cell(byte, flags[symbol]))
   }
 }
@@ -116,11 +156,47 @@ pub simd fn store_in_order(edit cells: [u8], bytes: [u8], flags: [Bool]) {
 pub fn scatter(edit cells: [u8], table: [u8], from: Size, bytes: [u8], flags: [Bool]) {
   require flags.size == bytes.size, has_rows_for(cells, table, from + bytes.size)
 
-  each_part(table, from, bytes.size, (_done, start, end, row_at, entries) => {
+  spec is_sound = is_table(table) and cells_are_apart(table, from, from + bytes.size)
+  claim if is_sound {
+    holds_piece(cells, table, from, bytes, flags, bytes.size)
+      and only_cells_changed(cells, old cells, table, from, from + bytes.size)
+  }
+
+  each_part(table, from, bytes.size, (done, start, end, row_at, entries) => {
+    invariant if is_sound {
+      holds_piece(cells, table, from, bytes, flags, min(done, bytes.size))
+        and only_cells_changed(cells, old cells, table, from, from + bytes.size)
+    }
+
+    spec before = cells
     if end - start > entries.size / entry_size {
+      proof if is_sound {
+        part_is_apart(table, from + start, band_rows, row_at, entries)
+      }
+
       scatter_band(edit cells[row_at..], entries, bytes[start..end], flags[start..end])
+      proof if is_sound {
+        band_is_held(
+          cells,
+          table,
+          from + start,
+          row_at,
+          entries,
+          bytes[start..end],
+          flags[start..end],
+        )
+        part_changed(cells, before, table, from + start, band_rows, row_at, entries)
+      }
     } else {
+      proof if is_sound { part_is_apart(table, from + start, 1, row_at, entries) }
       scatter_row(edit cells[row_at..], entries, bytes[start..end], flags[start..end])
+      proof if is_sound {
+        part_changed(cells, before, table, from + start, 1, row_at, entries)
+      }
+    }
+
+    proof if is_sound {
+      one_more_part(cells, before, table, from, bytes, flags, start, end)
     }
   })
 }
@@ -174,7 +250,17 @@ inline fn each_part(table: [u8], from: Size, count: Size, visit: fn(Int, Int, In
 fn scatter_row(edit cells: [u8], entries: [u8], bytes: [u8], flags: [Bool]) {
   require flags.size == bytes.size, entries.size == bytes.size * entry_size, cells.size >= cell_size
 
+  claim only_runs_changed(cells, old cells, entries, cell_size)
+  claim if runs_are_apart(entries, cell_size) {
+    every at in 0..bytes.size { holds(cells, named(entries, at), bytes[at], flags[at]) }
+  }
+
   for column, byte in bytes {
+    invariant only_runs_changed(cells, old cells, entries, cell_size)
+    invariant if runs_are_apart(entries, cell_size) {
+      every at in 0..column { holds(cells, named(entries, at), bytes[at], flags[at]) }
+    }
+
     cells.store_le16(entry(entries, column, cells.size - cell_size), to_cell(byte, flags[column]))
   }
 }
@@ -200,25 +286,65 @@ simd fn scatter_band(edit cells: [u8], entries: [u8], bytes: [u8], flags: [Bool]
   require flags.size == bytes.size, bytes.size >= band_rows * tile_width
   require entries.size == bytes.size / band_rows * entry_size, cells.size >= run_size
 
+  claim only_runs_changed(cells, old cells, entries, run_size)
+  claim if runs_are_apart(entries, run_size) {
+    every done in 0..bytes.size / band_rows { holds_column(cells, entries, bytes, flags, done) }
+  }
+
   width = bytes.size / band_rows
   for next in 0..width by tile_width {
-    column = min(next, width - tile_width)
-    var tile: Tile = [[0; tile_width]; band_rows]
-    for row in 0..band_rows {
-      at = row * width + column
-      for k in 0..tile_width { tile[row][k] = to_cell(bytes[at + k], flags[at + k]) }
+    invariant only_runs_changed(cells, old cells, entries, run_size)
+    invariant if runs_are_apart(entries, run_size) {
+      every done in 0..min(next, width) { holds_column(cells, entries, bytes, flags, done) }
     }
 
-    turned = transposed(tile)
+    column = min(next, width - tile_width)
+    turned = transposed(join_rows(bytes, flags, width, column))
     for row in 0..band_rows {
+      invariant only_runs_changed(cells, old cells, entries, run_size)
+      invariant if runs_are_apart(entries, run_size) {
+        every done in 0..column + tile_width {
+          if done < column + row or column + 8 <= done < column + 8 + row {
+            holds_column(cells, entries, bytes, flags, done)
+          }
+        }
+      }
+
       left = entry(entries, column + row, cells.size - run_size)
       right = entry(entries, column + row + 8, cells.size - run_size)
-      edit left_run = cells[left..left + run_size]
-      for k in 0..8 { left_run.store_le16(k * cell_size, turned[row][k]) }
-      edit right_run = cells[right..right + run_size]
-      for k in 0..8 { right_run.store_le16(k * cell_size, turned[row][k + 8]) }
+      store_run(edit cells, left, turned[row], 0)
+      prove holds_column(cells, entries, bytes, flags, column + row)
+      store_run(edit cells, right, turned[row], 8)
+      prove holds_column(cells, entries, bytes, flags, column + row + 8)
     }
   }
+}
+
+inline fn join_rows(bytes: [u8], flags: [Bool], width: Size, column: Size) -> Tile {
+  require flags.size == bytes.size, width == bytes.size / band_rows, column + tile_width <= width
+
+  claim every row in 0..band_rows { is_joined(result[row], bytes, flags, row * width + column) }
+
+  var tile: Tile = [[0; tile_width]; band_rows]
+  for row in 0..band_rows {
+    invariant every done in 0..row { is_joined(tile[done], bytes, flags, done * width + column) }
+
+    at = row * width + column
+    for k in 0..tile_width { tile[row][k] = to_cell(bytes[at + k], flags[at + k]) }
+  }
+
+  tile
+}
+
+// Stores the half of a row that begins at `first` in adjacent cells.
+inline fn store_run(edit cells: [u8], at: Size, row: TileRow, first: Size) {
+  require at + run_size <= cells.size, first <= 8
+
+  claim every k in 0..8 { has_cell(cells, at + k * cell_size, row[first + k]) }
+  claim every i in 0..cells.size { at <= i < at + run_size or cells[i] == (old cells)[i] }
+
+  edit run = cells[at..at + run_size]
+  for k in 0..8 { run.store_le16(k * cell_size, row[first + k]) }
 }
 
 simd fn gather_band(cells: [u8], entries: [u8], edit bytes: [u8], edit flags: [Bool]) {
