@@ -9,6 +9,8 @@
 
 part proofs/grid
 
+import ./symbol { Symbol }
+
 pub const cell_size = 2
 pub const band_rows = 8
 const tile_width = 16
@@ -55,6 +57,10 @@ pub spec fn offset_for(table: [u8], position: Int) -> Int {
 // Whether the cell at this offset in bytes holds this symbol.
 pub spec fn holds(cells: [u8], offset: Int, byte: u8, flag: Bool) -> Bool {
   0 <= offset <= cells.size - cell_size and cells[offset] == byte and cells[offset + 1] == u8(flag)
+}
+
+pub spec fn holds_symbol(cells: [u8], cell: Int, held: Symbol) -> Bool {
+  holds(cells, cell * cell_size, held.byte, held.is_doubted)
 }
 
 // Whether loading that cell may give this symbol. If the cell's flag isn't 0 or 1, either will do.

@@ -1,6 +1,6 @@
 // The terms that the package's claims are written in. None of this is compiled.
 
-import ./layout { Layout, Shape }
+import ./layout { End, Layout, Shape }
 import ./search { Needs }
 
 // Whether a shape is one of the package's layouts for codewords of this length.
@@ -27,6 +27,21 @@ pub spec fn delay(codeword: Int, shape: Shape) -> Int {
 // The position on the wire of a symbol of the codeword that has this number.
 pub spec fn place(codeword: Int, shape: Shape, number: Int, symbol: Int) -> Int {
   start(codeword, shape, number) + offset(shape, symbol)
+}
+
+// The same, for the symbol at an index that counts from the layout's start.
+pub spec fn place_of(running: Layout, index: Int) -> Int {
+  place(running.codeword, running.shape, index / running.codeword, index % running.codeword)
+}
+
+// When the symbol at an index goes into one end, counted in symbols from the layout's start.
+pub spec fn enters(running: Layout, end: End, index: Int) -> Int {
+  if end is :sending { index } else { place_of(running, index) }
+}
+
+// When it comes out of that end.
+pub spec fn leaves(running: Layout, end: End, index: Int) -> Int {
+  if end is :sending { place_of(running, index) } else { index + running.delay }
 }
 
 pub spec fn start(codeword: Int, shape: Shape, number: Int) -> Int {

@@ -8,6 +8,7 @@ import ./layout { End, Layout }
 type Route = straight | blocks(Blocks) | delay_lines(DelayLines)
 
 pub type Shuffler { end: End, buffer: List<u8>, route: Route, pub readonly layout: Layout }
+  claim if @route is :blocks(route) { route.is_kept_in(@buffer) }
   claim every method { @room() == (old self).room() }
 
 // The size in bytes of the one buffer.
@@ -61,6 +62,9 @@ pub fn Shuffler.restart(edit self, layout: Layout) {
 }
 
 fn route_for(layout: Layout, end: End, edit buffer: [u8]) -> Route {
+  proved require buffer_size(layout) <= buffer.size
+  proved require every at in 0..buffer_size(layout) { buffer[at] == 0 }
+
   if layout.delay == 0 { return :straight }
   match layout.shape {
     :rectangular(depth) => :blocks(Blocks(layout, depth, end, edit buffer))

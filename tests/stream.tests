@@ -144,25 +144,37 @@ test "no burst beats the code, wherever it lands, even on a change" {
   }
 }
 
+// The ends keep histories for their proofs, so they can only be compared by what they go on to do.
+fn rest_of_wire(take sender: Sender) -> (Symbols, Int) {
+  var wire = drain(edit sender, 4)
+  wire.extend(send(edit sender, model.noise(20)))
+  (wire, sender.position)
+}
+
+fn rest_of_message(take receiver: Receiver) -> (Symbols, Int) {
+  message = receive(edit receiver, model.noise(40), 7)
+  (message, receiver.position)
+}
+
 test "a change that the sender refuses leaves it as it was" {
   small = Layout(3, :helical(2))
   var sender = Sender(small), message = model.noise(3)
   _ = send(edit sender, model.noise(4))
   var before = copy sender
   expect sender.change(small) fails :mid_codeword
-  expect sender == before
+  expect rest_of_wire(sender) == rest_of_wire(before)
 
   _ = send(edit sender, model.noise(2))
   before = copy sender
   expect sender.change(Layout(3, :helical(1000))) fails :no_room
-  expect sender == before
+  expect rest_of_wire(sender) == rest_of_wire(before)
 
   expect sender.change(small) == Mark { number: 0, at: 8, next: small }
   before = copy sender
   expect sender.change(small) fails :undrained
   expect sender.finish() fails :undrained
   expect sender.send(edit message.bytes, edit message.flags) fails :undrained
-  expect sender == before and message == model.noise(3)
+  expect rest_of_wire(sender) == rest_of_wire(before) and message == model.noise(3)
 }
 
 test "a mark that the receiver refuses leaves it as it was" {
@@ -176,13 +188,13 @@ test "a mark that the receiver refuses leaves it as it was" {
   expect receiver.follow(Mark { ..good, at: 3 }) fails :misplaced
   expect receiver.follow(Mark { ..good, at: 10 }) fails :misplaced
   expect receiver.follow(Mark { ..good, next: Layout(3, :helical(1 << 50)) }) fails :no_room
-  expect receiver == before
+  expect rest_of_message(receiver) == rest_of_message(before)
 
   receiver.follow(good)
   before = copy receiver
   expect receiver.follow(good) fails :out_of_turn
   expect receiver.follow(Mark { ..good, number: 1, at: 15 }) fails :too_soon
-  expect receiver == before
+  expect rest_of_message(receiver) == rest_of_message(before)
 }
 
 test "an end has room for its largest layout, and for nothing larger" {
