@@ -8,6 +8,9 @@
 
 import ./grid
 import ./layout { Count, End, Layout }
+import ./proofs/queues { Queue }
+import ./proved
+import ./symbol { Symbol, symbols }
 
 // A layout with fewer lines is repeated across the grid, since short rows are slow.
 const least_width = 48
@@ -25,6 +28,27 @@ pub type DelayLines {
   queued: Size,
   // How many symbols have passed since the queues were at the buffer's start.
   position: Size,
+  pub readonly lines: ProofOnly<List<Queue>>,
+  // All that has gone in.
+  pub readonly taken: ProofOnly<List<Symbol>>,
+}
+  claim @lines.size == @width
+    and @taken.size >= @position
+    and (@taken.size - @position) % @width == 0
+
+// Whether a buffer has the tables, and each symbol that has gone in and not come out.
+pub spec fn DelayLines.is_kept_in(self, buffer: [u8]) -> Bool {
+  cells_at = 32 * @width
+  cells_at <= buffer.size and @is_wired_by(buffer[..cells_at]) and @is_held_in(buffer[cells_at..])
+}
+
+spec fn DelayLines.is_wired_by(self, tables: [u8]) -> Bool {
+  tables.size == 32 * @width
+    and queues.are_wired(@lines, @queued, tables[..16 * @width], tables[16 * @width..])
+}
+
+spec fn DelayLines.is_held_in(self, cells: [u8]) -> Bool {
+  queues.hold(@lines, cells, @taken, @position, @position)
 }
 
 // `period` is the number of symbols after which the layout's waits repeat.
@@ -44,10 +68,25 @@ fn creep_rows(queued: Int) -> Int { queued / 4 }
 
 // The buffer has to be all zeros.
 pub fn DelayLines.new(layout: Layout, period: Count, end: End, edit buffer: [u8]) -> DelayLines {
+  proved require (layout.shape is :helical(_) and period == layout.codeword)
+    or (layout.shape is :staggered(count, _) and period == count)
+
+  claim result.is_kept_in(buffer) and result.taken.is_empty()
+  claim queues.carry(result.lines, result.lines.size, layout, end)
+
   width = width_for(period)
   table_size = grid.table_size(width)
   var queued = 0
+  spec var lines = List<Queue>()
   for column in 0..width {
+    invariant lines.size == column
+      and queued >= 0
+      and (column == 0 or 2 * table_size <= buffer.size)
+    invariant queues.carry(lines, width, layout, end) and queues.are_in_order(lines, width, queued)
+    invariant if column > 0 {
+      queues.are_listed(lines, width, buffer[..table_size], buffer[table_size..2 * table_size])
+    }
+
     place = layout.place(column)
     (enters, leaves) = match end {
       :sending => (column, place)
@@ -55,21 +94,41 @@ pub fn DelayLines.new(layout: Layout, period: Count, end: End, edit buffer: [u8]
     }
 
     lag = leaves / width - enters / width
+    spec queue = Queue { into: enters % width, out_of: leaves % width, lag, back: queued }
+    proof proved.is_in_time(layout, column)
+    prove every earlier, other in lines {
+      other.into != queue.into and other.out_of != queue.out_of
+    } by {
+      queues.columns_differ(layout, end, width, earlier, column)
+    }
+
+    spec lines = lines + [queue]
     grid.set_start(edit buffer[..table_size], enters % width, queued + lag)
     grid.set_start(edit buffer[table_size..2 * table_size], leaves % width, queued)
     queued += lag + spare_rows
   }
 
-  DelayLines { width, queued, position: 0 }
+  proof queues.start_empty(lines, buffer[2 * table_size..], queued)
+  DelayLines { width, queued, position: 0, lines: proof_only(lines), taken: proof_only([]) }
 }
 
 // Puts symbols in, and overwrites them with as many that come out.
 pub fn DelayLines.run(edit self, edit buffer: [u8], edit bytes: [u8], edit flags: [Bool]) {
   require flags.size == bytes.size
+  proved require @is_kept_in(buffer)
+
+  claim @is_kept_in(buffer) and @lines == old @lines
+  claim @taken == old @taken + symbols(old bytes, old flags)
+  claim queues.gave(@lines, @taken, old @taken.size, bytes, flags)
 
   cells_at = 2 * grid.table_size(@width)
   var done = 0
   while done < bytes.size {
+    invariant @is_kept_in(buffer) and @lines == old @lines
+    invariant @taken == old @taken + symbols(old bytes, old flags)[..done]
+    invariant queues.gave(@lines, @taken, old @taken.size, bytes[..done], flags[..done])
+    invariant bytes[done..] == (old bytes)[done..] and flags[done..] == (old flags)[done..]
+
     if @position / @width >= creep_rows(@queued) { @move_back(edit buffer[cells_at..]) }
 
     is_last = bytes.size - done < (piece_rows + grid.band_rows) * @width
@@ -91,12 +150,48 @@ fn DelayLines.run_piece(
   edit bytes: [u8],
   edit flags: [Bool],
 ) {
+  proved require flags.size == bytes.size, bytes.size < spare_rows * @width - @width
+  proved require @is_wired_by(tables), @is_held_in(cells)
+
+  claim @is_held_in(cells) and @lines == old @lines and @queued == old @queued
+  claim @taken == old @taken + symbols(old bytes, old flags)
+  claim queues.gave(@lines, @taken, old @taken.size, bytes, flags)
+
+  spec fronts = tables[..tables.size / 2]
+  spec backs = tables[tables.size / 2..]
+  proof queues.cover_columns(@lines, @queued, fronts, backs)
+  proof queues.piece_is_apart(@lines, @queued, fronts, backs, @position, @position + bytes.size)
   grid.scatter(edit cells, tables[..tables.size / 2], @position, bytes, flags)
+  proof queues.piece_is_stored(
+    @lines,
+    @queued,
+    fronts,
+    backs,
+    old cells,
+    cells,
+    @taken,
+    @position,
+    bytes,
+    flags,
+  )
+  @taken = proof_only(@taken + symbols(bytes, flags))
+
   grid.gather(cells, tables[tables.size / 2..], @position, edit bytes, edit flags)
+  proof queues.piece_is_loaded(
+    @lines, @queued, fronts, backs, cells, @taken, @position, bytes, flags,
+  )
   @position += bytes.size
 }
 
 fn DelayLines.move_back(edit self, edit cells: [u8]) {
+  proved require queues.are_in_order(@lines, @width, @queued), @is_held_in(cells)
+
+  claim @is_held_in(cells)
+    and @lines == old @lines
+    and @taken == old @taken
+    and @queued == old @queued
+
   cells.copy_items(@position / @width * grid.cell_size, 0, @queued * grid.cell_size)
+  proof queues.are_moved_back(@lines, @queued, old cells, cells, @taken, @position)
   @position %= @width
 }

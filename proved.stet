@@ -14,11 +14,7 @@ pub proof fn has_its_own_place(running: Layout, a: Size, b: Size) {
 
   claim running.place(a) != running.place(b)
 
-  n = running.codeword
-  if meaning.place(n, running.shape, a / n, a % n)
-      == meaning.place(n, running.shape, b / n, b % n) {
-    same_place(n, running.shape, a / n, a % n, b / n, b % n)
-  }
+  places_differ(running, a, b)
 }
 
 // Wherever a burst begins, it damages no more of any codeword than a layout that survives it
@@ -39,6 +35,24 @@ pub proof fn protects_every_codeword(
   n = running.codeword
   after_first = meaning.Position { value: from - meaning.start(n, running.shape, number) }
   prove meaning.damage(n, running.shape, after_first.value, burst) <= strength
+}
+
+// The first two laws again, for an index of any size.
+pub proof fn is_in_time(running: Layout, index: Int) {
+  require index >= 0
+
+  claim index <= meaning.place_of(running, index) <= index + running.delay
+}
+
+pub proof fn places_differ(running: Layout, a: Int, b: Int) {
+  require a >= 0, b >= 0, a != b
+
+  claim meaning.place_of(running, a) != meaning.place_of(running, b)
+
+  n = running.codeword
+  if meaning.place_of(running, a) == meaning.place_of(running, b) {
+    same_place(n, running.shape, a / n, a % n, b / n, b % n)
+  }
 }
 
 proof fn same_place(n: Int, shape: Shape, a: Int, i: Int, b: Int, j: Int) {

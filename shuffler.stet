@@ -9,6 +9,7 @@ type Route = straight | blocks(Blocks) | delay_lines(DelayLines)
 
 pub type Shuffler { end: End, buffer: List<u8>, route: Route, pub readonly layout: Layout }
   claim if @route is :blocks(route) { route.is_kept_in(@buffer) }
+  claim if @route is :delay_lines(route) { route.is_kept_in(@buffer) }
   claim every method { @room() == (old self).room() }
 
 // The size in bytes of the one buffer.
