@@ -3,14 +3,39 @@
 import ./blocks { Blocks }
 import ./delay_lines { DelayLines }
 import ./layout { End, Layout }
+import ./meaning { enters, leaves }
+import ./proofs/queues
+import ./proofs/turn { Turn }
+import ./proved
+import ./symbol { Symbol, symbols }
 
 // A layout with no delay leaves every symbol where it is.
 type Route = straight | blocks(Blocks) | delay_lines(DelayLines)
 
-pub type Shuffler { end: End, buffer: List<u8>, route: Route, pub readonly layout: Layout }
-  claim if @route is :blocks(route) { route.is_kept_in(@buffer) }
-  claim if @route is :delay_lines(route) { route.is_kept_in(@buffer) }
+pub type Shuffler {
+  pub readonly end: End,
+  buffer: List<u8>,
+  route: Route,
+  pub readonly layout: Layout,
+  // All that has gone in since the layout started.
+  pub readonly taken: ProofOnly<List<Symbol>> = proof_only([]),
+}
+  claim runs(@route, @layout, @end, @buffer, @taken)
   claim every method { @room() == (old self).room() }
+
+// Whether a route is the one for this end of a layout, and has reached this point in its stream.
+spec fn runs(route: Route, layout: Layout, end: End, buffer: [u8], taken: [Symbol]) -> Bool {
+  match route {
+    :straight => layout.delay == 0
+    :blocks(ring) => layout.shape is :rectangular(depth)
+      and ring.order == Turn.of(layout.codeword, depth, end)
+      and ring.taken == taken
+      and ring.is_kept_in(buffer)
+    :delay_lines(set) => queues.carry(set.lines, set.lines.size, layout, end)
+      and set.taken == taken
+      and set.is_kept_in(buffer)
+  }
+}
 
 // The size in bytes of the one buffer.
 pub spec fn Shuffler.room(self) -> Int { @buffer.size }
@@ -38,6 +63,7 @@ pub fn buffer_size(layout: Layout) -> Int {
 // The buffer is made large enough for each of the later layouts too.
 pub fn Shuffler.new(layout: Layout, later: [Layout], end: End) -> Shuffler {
   claim is_room_for_largest(result.room(), layout, later)
+  claim result.layout == layout and result.end == end and result.taken.is_empty()
 
   var size = buffer_size(layout)
   for at, other in later {
@@ -57,14 +83,19 @@ pub fn Shuffler.has_room_for(self, layout: Layout) -> Bool { buffer_size(layout)
 pub fn Shuffler.restart(edit self, layout: Layout) {
   require @has_room_for(layout)
 
+  claim @layout == layout and @end == old @end and @taken.is_empty()
+
   @buffer[..buffer_size(layout)].fill(0)
   @route = route_for(layout, @end, edit @buffer)
   @layout = layout
+  @taken = proof_only([])
 }
 
 fn route_for(layout: Layout, end: End, edit buffer: [u8]) -> Route {
   proved require buffer_size(layout) <= buffer.size
   proved require every at in 0..buffer_size(layout) { buffer[at] == 0 }
+
+  claim runs(result, layout, end, buffer, [])
 
   if layout.delay == 0 { return :straight }
   match layout.shape {
@@ -79,6 +110,25 @@ fn route_for(layout: Layout, end: End, edit buffer: [u8]) -> Route {
 pub fn Shuffler.run(edit self, edit bytes: [u8], edit flags: [Bool]) {
   require flags.size == bytes.size
 
+  spec from = old @taken.size
+  claim @layout == old @layout and @end == old @end
+  claim @taken == old @taken + symbols(old bytes, old flags)
+  claim every index in 0..@taken.size {
+    if from <= leaves(@layout, @end, index) < @taken.size {
+      0 <= enters(@layout, @end, index) < @taken.size
+        and symbols(bytes, flags)[leaves(@layout, @end, index) - from]
+          == @taken[enters(@layout, @end, index)]
+    }
+  } by {
+    proved.is_in_time(@layout, index)
+    if @route is :blocks(_) and @layout.shape is :rectangular(depth) {
+      turn.follows_layout(@layout, depth, @end, index)
+    }
+
+    if @route is :delay_lines(route) { queues.follow_layout(route.lines, @layout, @end, index) }
+  }
+
+  @taken = proof_only(@taken + symbols(bytes, flags))
   match edit @route {
     :straight => {}
     :blocks(route) => route.run(edit @buffer, edit bytes, edit flags)
