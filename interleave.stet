@@ -6,11 +6,13 @@ pub module
 import ./layout
 import ./mark
 import ./meaning
+import ./plan
 import ./proofs/gaps
 import ./receiver
 import ./search
 import ./sender
 import ./shuffler
+import ./symbol
 
 pub type Count = layout.Count
 pub type Shape = layout.Shape
@@ -22,6 +24,10 @@ pub type SendError = sender.SendError
 pub type Receiver = receiver.Receiver
 pub type Mark = mark.Mark
 pub type BadMark = receiver.BadMark
+
+// Only claims can use these two.
+pub type Plan = plan.Plan
+pub type Symbol = symbol.Symbol
 
 pub type Refusal = no_strength | over_delay_limit
 

@@ -3,7 +3,10 @@
 import ./layout { Layout }
 import ./mark { Mark }
 import ./meaning
+import ./plan { Plan }
+import ./proved
 import ./shuffler { Shuffler }
+import ./symbol { Symbol, symbols }
 
 pub type SendError = finished | undrained | mid_codeword | no_room
 
@@ -28,17 +31,52 @@ pub type Sender {
   start: Size = 0,
   // How many symbols have been put on the wire, including filler.
   pub readonly position: Size = 0,
+  // Its first layout and the marks that it has made, all that it has taken, and all that it has
+  // given.
+  pub readonly plan: ProofOnly<Plan>,
+  pub readonly message: ProofOnly<List<Symbol>> = proof_only([]),
+  pub readonly wire: ProofOnly<List<Symbol>> = proof_only([]),
 }
-  claim @start <= @position
+  // Each symbol is in its place, if the wire has got that far.
+  claim @plan.is_valid() and @wire.size == @position
+  claim every index, sent in @message {
+    if 0 <= @plan.place(index) < @wire.size { @wire[@plan.place(index)] == sent }
+  }
+
+  claim @shuffler.end is :sending and @marks_made == @plan.marks.size
+  claim @running().layout() == @shuffler.layout and @running().start() == @start
+  claim @shuffler.taken.size == @position - @start
+  claim 0 <= @running().before() <= @message.size
+    and @message[@running().before()..].is_prefix_of(@shuffler.taken)
+  // The layout's places run out exactly its delay after the last symbol that it took.
+  claim @last_place() - @start - @shuffler.layout.delay == @message.size - @running().before()
   claim if @phase is :finishing(at) { at >= @position }
   // A change never cuts a codeword short, or leads to a layout that there's no room for.
   claim if @phase is :changing(mark) {
     mark.at >= @position
+      and @plan.marks.last() == mark
       and meaning.can_end_after(@shuffler.layout, mark.at - @start)
       and @shuffler.has_room_for(mark.next)
   }
 
   claim every pub method { @room() == (old self).room() }
+  claim every pub method except [change] { @plan == old @plan }
+  claim every pub method except [send] { @message == old @message }
+  claim every pub method except [send, drain] { @wire == old @wire }
+
+// The plan without a mark that the wire hasn't reached.
+spec fn Sender.running(self) -> Plan {
+  if @phase is :changing(_) { @plan.earlier() } else { @plan }
+}
+
+// The position on the wire by which all that it has taken is due back.
+pub spec fn Sender.last_place(self) -> Int {
+  match @phase {
+    :open => @position + @shuffler.layout.delay
+    :changing(mark) => mark.at
+    :finishing(at) => at
+  }
+}
 
 // The size in bytes of the one buffer.
 pub spec fn Sender.room(self) -> Int { @shuffler.room() }
@@ -62,8 +100,10 @@ pub spec fn Sender.objection_to(self, next: Layout) -> SendError? {
 // Allocates the one buffer, with room for the first layout and for each of the later ones.
 pub fn Sender.new(layout: Layout, later: [Layout] = []) -> Sender {
   claim shuffler.is_room_for_largest(result.room(), layout, later)
+  claim result.plan == Plan { first: layout } and result.message.is_empty() and result.position == 0
+  claim result.closure() is none
 
-  Sender { shuffler: Shuffler(layout, later, :sending) }
+  Sender { shuffler: Shuffler(layout, later, :sending), plan: proof_only(Plan { first: layout }) }
 }
 
 pub fn Sender.layout(self) -> Layout { @shuffler.layout }
@@ -78,6 +118,12 @@ pub fn Sender.send(edit self, edit bytes: [u8], edit flags: [Bool]) fails SendEr
   claim if fails reason { reason == (old self).closure() }
   claim if fails {
     identical(self, old self) and bytes == old bytes and flags == old flags
+  }
+
+  claim if succeeds {
+    @message == old @message + symbols(old bytes, old flags)
+      and @wire == old @wire + symbols(bytes, flags)
+      and @closure() is none
   }
 
   @check_open()
@@ -98,6 +144,7 @@ pub fn Sender.change(edit self, next: Layout) -> Mark fails SendError {
     result.number == old @marks_made
       and result.at == @position + (old self).layout().delay
       and result.next == next
+      and @plan == (old @plan).then(result)
   }
 
   @check_open()
@@ -105,6 +152,8 @@ pub fn Sender.change(edit self, next: Layout) -> Mark fails SendError {
   if not @shuffler.has_room_for(next) { fail :no_room }
 
   mark = Mark { number: @marks_made, at: @position + @layout().delay, next }
+  proof plan.one_more_mark(@plan, mark)
+  @plan = proof_only(@plan.then(mark))
   @marks_made += 1
   @phase = :changing(mark)
   @change_if_due()
@@ -116,6 +165,7 @@ pub fn Sender.finish(edit self) fails SendError {
   claim never allocates
   claim succeeds == ((old self).closure() is none)
   claim if fails reason { reason == (old self).closure() and identical(self, old self) }
+  claim if succeeds { @closure() == :finished and @owed() == @layout().delay }
 
   @check_open()
   @phase = :finishing(@position + @layout().delay)
@@ -127,7 +177,13 @@ pub fn Sender.drain(edit self, edit bytes: [u8], edit flags: [Bool]) -> Size {
   require flags.size == bytes.size
 
   claim never allocates
-  claim result == min((old self).owed(), bytes.size)
+  claim result == min((old self).owed(), bytes.size) and @owed() == (old self).owed() - result
+  claim @wire == old @wire + symbols(bytes[..result], flags[..result])
+
+  // A change is over once nothing is owed.
+  claim if (old self).closure() == :undrained and @owed() == 0 {
+    @closure() is none and @layout() == @plan.layout()
+  }
 
   count = min(@owed(), bytes.size)
   bytes[..count].fill(0)
@@ -163,8 +219,36 @@ fn Sender.change_if_due(edit self) {
 }
 
 fn Sender.pass(edit self, edit bytes: [u8], edit flags: [Bool]) {
-  proved require @phase is :open or bytes.size <= @owed()
+  proved require flags.size == bytes.size, @phase is :open or bytes.size <= @owed()
 
+  claim @phase == old @phase and @plan == old @plan and @room() == (old self).room()
+  claim @wire == old @wire + symbols(bytes, flags)
+  claim @message == old @message + if @phase is :open { symbols(old bytes, old flags) } else { [] }
+
+  spec running = @running()
+  @message = proof_only(@message + if @phase is :open { symbols(bytes, flags) } else { [] })
   @shuffler.run(edit bytes, edit flags)
+  @wire = proof_only(@wire + symbols(bytes, flags))
   @position += bytes.size
+  prove every index, sent in @message {
+    if 0 <= @plan.place(index) < @wire.size { @wire[@plan.place(index)] == sent }
+  } by {
+    prove @plan.place(index) == running.place(index)
+    if index < running.before() {
+      plan.is_sent_when_due(running, @start, index)
+    } else {
+      proved.is_in_time(@shuffler.layout, index - running.before())
+      prove @plan.place(index)
+        == @start + meaning.leaves(@shuffler.layout, :sending, index - running.before())
+    }
+  }
+}
+
+// All that a sender has taken is due back by its last place, and no more is due before that.
+pub proof fn all_is_due(sender: Sender) {
+  claim sender.position <= sender.last_place()
+  claim sender.plan.due(sender.last_place()) == sender.message.size
+  claim sender.last_place()
+    == sender.position
+      + if sender.closure() is none { sender.plan.layout().delay } else { sender.owed() }
 }

@@ -1,0 +1,108 @@
+// Where the symbols of a whole stream go, across its changes of layout. None of this is compiled.
+
+import ./layout { Layout }
+import ./mark { Mark }
+import ./meaning
+import ./proved
+
+// The layout that a stream began with, and each change since.
+pub spec data Plan { first: Layout, marks: List<Mark> = [] }
+
+pub spec fn Plan.then(self, mark: Mark) -> Plan { Plan { first: @first, marks: @marks + [mark] } }
+
+// The plan as it was when it had this many marks.
+pub spec fn Plan.up_to(self, count: Int) -> Plan {
+  require 0 <= count <= @marks.size
+
+  Plan { first: @first, marks: @marks[..count] }
+}
+
+// The plan without its last mark.
+pub spec fn Plan.earlier(self) -> Plan { @up_to(max(0, @marks.size - 1)) }
+
+// Its last layout, and where on the wire that begins.
+pub spec fn Plan.layout(self) -> Layout { @marks.last()?.next else @first }
+
+pub spec fn Plan.start(self) -> Int { @marks.last()?.at else 0 }
+
+// How many symbols were sent before its last layout.
+pub spec fn Plan.before(self) -> Int {
+  decreases @marks.size
+
+  if @marks.is_empty() { return 0 }
+  @earlier().before() + @start() - @earlier().start() - @earlier().layout().delay
+}
+
+// Whether the marks are numbered in turn, and each layout ends after whole codewords and its delay.
+pub spec fn Plan.is_valid(self) -> Bool {
+  decreases @marks.size
+
+  mark = @marks.last() else return true
+  @earlier().is_valid()
+    and mark.number == @marks.size - 1
+    and meaning.can_end_after(@earlier().layout(), mark.at - @earlier().start())
+}
+
+// The plan as it was when the symbol at this index of the stream was sent.
+pub spec fn Plan.carrying(self, index: Int) -> Plan {
+  decreases @marks.size
+
+  if @marks.is_empty() or index >= @before() { self } else { @earlier().carrying(index) }
+}
+
+// The position on the wire of the symbol at this index of the stream.
+pub spec fn Plan.place(self, index: Int) -> Int {
+  decreases @marks.size
+
+  if not @marks.is_empty() and index < @before() { return @earlier().place(index) }
+  @start() + meaning.place_of(@layout(), index - @before())
+}
+
+// How many symbols are due back once the wire has reached a position. Each is due its layout's
+// delay after it was sent.
+pub spec fn Plan.due(self, position: Int) -> Int {
+  decreases @marks.size
+
+  if not @marks.is_empty() and position < @start() { return @earlier().due(position) }
+  @before() + max(0, position - @start() - @layout().delay)
+}
+
+// A symbol is on the wire by the time that it's due.
+pub proof fn is_sent_when_due(plan: Plan, position: Int, index: Int) {
+  require plan.is_valid(), 0 <= index < plan.due(position)
+  decreases plan.marks.size
+
+  claim 0 <= plan.place(index) < position
+
+  if plan.marks.is_empty() or (index >= plan.before() and position >= plan.start()) {
+    proved.is_in_time(plan.layout(), index - plan.before())
+  } else {
+    due_never_falls(plan.earlier(), min(position, plan.start()), plan.start())
+    is_sent_when_due(plan.earlier(), min(position, plan.start()), index)
+  }
+}
+
+pub proof fn due_never_falls(plan: Plan, position: Int, later: Int) {
+  require plan.is_valid(), position <= later
+  decreases plan.marks.size
+
+  claim 0 <= plan.due(position) <= plan.due(later) and plan.before() >= 0
+
+  if not plan.marks.is_empty() {
+    due_never_falls(plan.earlier(), position, later)
+    due_never_falls(plan.earlier(), min(position, plan.start()), plan.start())
+  }
+}
+
+// A mark changes nothing about the symbols before it.
+pub proof fn one_more_mark(plan: Plan, mark: Mark) {
+  require plan.is_valid(), mark.number == plan.marks.size
+  require meaning.can_end_after(plan.layout(), mark.at - plan.start())
+
+  spec longer = plan.then(mark)
+  claim longer.earlier() == plan and longer.is_valid() and longer.before() == plan.due(mark.at)
+  claim every index in 0..longer.before() { longer.place(index) == plan.place(index) }
+  claim every position in 0..mark.at + 1 { longer.due(position) == plan.due(position) }
+
+  prove longer.earlier() == plan
+}
