@@ -3,7 +3,10 @@
 import ./layout { Layout }
 import ./mark { Mark }
 import ./meaning
+import ./plan { Plan }
+import ./proved
 import ./shuffler { Shuffler }
+import ./symbol { Symbol, symbols }
 
 pub type BadMark = too_soon | out_of_turn | too_late | misplaced | no_room
 
@@ -28,16 +31,40 @@ pub type Receiver {
   start: Size = 0,
   // How many symbols have been taken from the wire, including filler.
   pub readonly position: Size = 0,
+  // Its first layout and the marks that it has accepted, all that it has taken, and all that it has
+  // returned.
+  pub readonly plan: ProofOnly<Plan>,
+  pub readonly wire: ProofOnly<List<Symbol>> = proof_only([]),
+  pub readonly message: ProofOnly<List<Symbol>> = proof_only([]),
 }
+  // It has returned just the symbols that are due, each from its place.
+  claim @plan.is_valid() and @wire.size == @position and @message.size == @plan.due(@position)
+  claim is_read_from(@message, @wire, @plan)
+
+  claim @shuffler.end is :receiving and @plan.marks.size == @marks_passed + Int(@ahead is not none)
+  claim @running().layout() == @shuffler.layout and @running().start() == @start
+  claim @start <= @position and @shuffler.taken == @wire[@start..]
   // A change never cuts a codeword short, or leads to a layout that there's no room for.
   claim if @ahead is some(mark) {
     mark.at > @position
+      and @plan.marks.last() == mark
       and mark.number == @marks_passed
       and meaning.can_end_after(@shuffler.layout, mark.at - @start)
       and @shuffler.has_room_for(mark.next)
   }
 
   claim every pub method { @room() == (old self).room() }
+  claim every pub method except [follow] { @plan == old @plan }
+  claim every pub method except [receive] { @wire == old @wire and @message == old @message }
+
+spec fn is_read_from(message: [Symbol], wire: [Symbol], route: Plan) -> Bool {
+  every index, returned in message { wire.get(route.place(index)) == returned }
+}
+
+// The plan without a mark that the wire hasn't reached.
+spec fn Receiver.running(self) -> Plan {
+  if @ahead is none { @plan } else { @plan.earlier() }
+}
 
 // The size in bytes of the one buffer.
 pub spec fn Receiver.room(self) -> Int { @shuffler.room() }
@@ -55,8 +82,12 @@ pub spec fn Receiver.objection_to(self, mark: Mark) -> BadMark? {
 // Allocates the one buffer, with room for the first layout and for each of the later ones.
 pub fn Receiver.new(layout: Layout, later: [Layout] = []) -> Receiver {
   claim shuffler.is_room_for_largest(result.room(), layout, later)
+  claim result.plan == Plan { first: layout } and result.position == 0
 
-  Receiver { shuffler: Shuffler(layout, later, :receiving) }
+  Receiver {
+    shuffler: Shuffler(layout, later, :receiving),
+    plan: proof_only(Plan { first: layout }),
+  }
 }
 
 pub fn Receiver.layout(self) -> Layout { @shuffler.layout }
@@ -70,6 +101,8 @@ pub fn Receiver.follow(edit self, mark: Mark) fails BadMark {
     reason == (old self).objection_to(mark) and identical(self, old self)
   }
 
+  claim if succeeds { @plan == (old @plan).then(mark) }
+
   if mark.number != @marks_passed + Int(@ahead is not none) { fail :out_of_turn }
   if @ahead is not none { fail :too_soon }
   if mark.at < @position { fail :too_late }
@@ -78,7 +111,16 @@ pub fn Receiver.follow(edit self, mark: Mark) fails BadMark {
   if carried < 0 or carried % @layout().codeword != 0 { fail :misplaced }
   if not @shuffler.has_room_for(mark.next) { fail :no_room }
 
-  if mark.at == @position { @change(mark) } else { @ahead = mark }
+  proof plan.one_more_mark(@plan, mark)
+  proof plan.due_never_falls(@plan, @position, mark.at)
+  @plan = proof_only(@plan.then(mark))
+  if mark.at == @position {
+    @shuffler.restart(mark.next)
+    @marks_passed += 1
+    @start = @position
+  } else {
+    @ahead = mark
+  }
 }
 
 // Takes any number of symbols from the wire, overwrites the first of them with the sender's symbols
@@ -88,18 +130,20 @@ pub fn Receiver.receive(edit self, edit bytes: [u8], edit flags: [Bool]) -> Size
 
   claim never allocates
   claim result <= bytes.size and @position == old @position + bytes.size
+  claim @wire == old @wire + symbols(old bytes, old flags)
+  claim @message == old @message + symbols(bytes[..result], flags[..result])
 
   var count = 0, done = 0
   while done < bytes.size {
+    invariant 0 <= count <= done <= bytes.size and @plan == old @plan
+    invariant @wire == old @wire + symbols(old bytes, old flags)[..done]
+    invariant @message == old @message + symbols(bytes[..count], flags[..count])
+    invariant bytes[done..] == (old bytes)[done..] and flags[done..] == (old flags)[done..]
     decreases bytes.size - done
 
     left = bytes.size - done
-    size = if @ahead is some(mark) { min(left, mark.at - @position) } else { left }
-    end = done + size
-    @shuffler.run(edit bytes[done..end], edit flags[done..end])
-
-    // For as long as its delay, a new layout has only filler to give.
-    first = done + (@start + @layout().delay - @position).clamp(0, size)
+    end = done + if @ahead is some(mark) { min(left, mark.at - @position) } else { left }
+    first = done + @pass(edit bytes[done..end], edit flags[done..end])
     if first != count {
       bytes.copy_items(first, count, end - first)
       flags.copy_items(first, count, end - first)
@@ -107,21 +151,43 @@ pub fn Receiver.receive(edit self, edit bytes: [u8], edit flags: [Bool]) -> Size
 
     count += end - first
     done = end
-    if @ahead is some(mark) and mark.at == @position + size {
-      @change(mark)
-    } else {
-      @position += size
-    }
   }
 
   count
 }
 
-// Moves to a mark, and starts its layout.
-fn Receiver.change(edit self, mark: Mark) {
-  @shuffler.restart(mark.next)
-  @ahead = none
-  @marks_passed += 1
-  @start = mark.at
-  @position = mark.at
+// Runs a piece of the wire that's all in one layout, and returns how much filler comes out first.
+fn Receiver.pass(edit self, edit bytes: [u8], edit flags: [Bool]) -> Size {
+  proved require flags.size == bytes.size
+  proved require if @ahead is some(mark) { @position + bytes.size <= mark.at }
+
+  claim result <= bytes.size and @plan == old @plan and @room() == (old self).room()
+  claim @wire == old @wire + symbols(old bytes, old flags)
+  claim @message == old @message + symbols(bytes[result..], flags[result..])
+
+  // For as long as its delay, a new layout has only filler to give.
+  filler = (@start + @layout().delay - @position).clamp(0, bytes.size)
+  spec running = @running()
+  @wire = proof_only(@wire + symbols(bytes, flags))
+  @shuffler.run(edit bytes, edit flags)
+  @message = proof_only(@message + symbols(bytes[filler..], flags[filler..]))
+  @position += bytes.size
+  proof plan.due_never_falls(running, @start, @position)
+  prove @message.size == running.before() + max(0, @position - @start - @shuffler.layout.delay)
+  prove every index in old @message.size..@message.size {
+    @wire.get(@plan.place(index)) == @message[index]
+  } by {
+    since = index - running.before()
+    prove @plan.place(index) == @start + meaning.enters(@shuffler.layout, :receiving, since)
+    prove meaning.leaves(@shuffler.layout, :receiving, since) == since + @shuffler.layout.delay
+  }
+
+  if @ahead is some(mark) and mark.at == @position {
+    @shuffler.restart(mark.next)
+    @ahead = none
+    @marks_passed += 1
+    @start = @position
+  }
+
+  filler
 }
