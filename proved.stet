@@ -1,6 +1,7 @@
 // Laws about the layouts. This file is only here for its proofs.
 
 import ./layout { Layout, Shape }
+import ./link
 import ./meaning
 
 // No symbol is sent before it has arrived, or after the receiver is due to return it.
