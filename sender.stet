@@ -180,7 +180,8 @@ pub fn Sender.drain(edit self, edit bytes: [u8], edit flags: [Bool]) -> Size {
   claim result == min((old self).owed(), bytes.size) and @owed() == (old self).owed() - result
   claim @wire == old @wire + symbols(bytes[..result], flags[..result])
 
-  // A change is over once nothing is owed.
+  // A change is over once nothing is owed, but a finished sender stays finished.
+  claim if (old self).closure() != :undrained or @owed() > 0 { @closure() == (old self).closure() }
   claim if (old self).closure() == :undrained and @owed() == 0 {
     @closure() is none and @layout() == @plan.layout()
   }
