@@ -82,7 +82,6 @@ pub fn Blocks.new(layout: Layout, depth: Count, end: End, edit buffer: [u8]) -> 
   block_size = rows * columns
   spec order = Turn.of(layout.codeword, depth, end)
   prove order.lag() == lag and order.size() == block_size and order.first == first_block_at
-  proof unfold order.phase(0)
   Blocks {
     rows,
     block_size,
@@ -105,6 +104,7 @@ pub fn Blocks.run(edit self, edit buffer: [u8], edit bytes: [u8], edit flags: [B
   ring_at = grid.table_size(@rows)
   var done = 0
   while done < bytes.size {
+    // Each piece leaves the ring ready for the next.
     invariant @is_kept_in(buffer) and @order == old @order
     invariant @taken == old @taken + symbols(old bytes, old flags)[..done]
     invariant @gave(old @taken.size, bytes[..done], flags[..done])
@@ -137,7 +137,6 @@ fn Blocks.run_piece(edit self, table: [u8], edit ring: [u8], edit bytes: [u8], e
   grid.store_in_order(edit ring[@store_at * cell_size..stored_to * cell_size], bytes, flags)
   @store_at = stored_to % (2 * @block_size)
   @taken = proof_only(@taken + symbols(bytes, flags))
-  prove @is_its_ring(ring)
 
   from = @load_at % @block_size
   prove every at in 0..bytes.size + 1 {
@@ -148,9 +147,6 @@ fn Blocks.run_piece(edit self, table: [u8], edit ring: [u8], edit bytes: [u8], e
 
   prove every at in 0..bytes.size {
     grid.offset_for(table, from + at) == @order.index(from + at) * cell_size
-  } by {
-    unfold grid.offset_for(table, from + at)
-    unfold @order.index(from + at)
   }
 
   prove every at in 0..bytes.size {

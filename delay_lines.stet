@@ -124,6 +124,7 @@ pub fn DelayLines.run(edit self, edit buffer: [u8], edit bytes: [u8], edit flags
   cells_at = 2 * grid.table_size(@width)
   var done = 0
   while done < bytes.size {
+    // Each piece leaves the queues ready for the next.
     invariant @is_kept_in(buffer) and @lines == old @lines
     invariant @taken == old @taken + symbols(old bytes, old flags)[..done]
     invariant queues.gave(@lines, @taken, old @taken.size, bytes[..done], flags[..done])

@@ -152,8 +152,6 @@ pub simd fn store_in_order(edit cells: [u8], bytes: [u8], flags: [Bool]) {
   claim every at in 0..bytes.size { holds(cells, at * cell_size, bytes[at], flags[at]) }
 
   for symbol, byte in bytes {
-    invariant every at in 0..symbol { holds(cells, at * cell_size, bytes[at], flags[at]) }
-
     cells.store_le16(symbol * cell_size, to_cell(byte, flags[symbol]))
   }
 }
@@ -262,11 +260,6 @@ fn scatter_row(edit cells: [u8], entries: [u8], bytes: [u8], flags: [Bool]) {
   }
 
   for column, byte in bytes {
-    invariant only_runs_changed(cells, old cells, entries, cell_size)
-    invariant if runs_are_apart(entries, cell_size) {
-      every at in 0..column { holds(cells, named(entries, at), bytes[at], flags[at]) }
-    }
-
     cells.store_le16(entry(entries, column, cells.size - cell_size), to_cell(byte, flags[column]))
   }
 }
@@ -277,8 +270,6 @@ fn gather_row(cells: [u8], entries: [u8], edit bytes: [u8], edit flags: [Bool]) 
   claim every at in 0..bytes.size { gives(cells, named(entries, at), bytes[at], flags[at]) }
 
   for column in 0..bytes.size {
-    invariant every at in 0..column { gives(cells, named(entries, at), bytes[at], flags[at]) }
-
     cell = cells.load_le16(entry(entries, column, cells.size - cell_size))
     bytes[column] = u8.wrap(cell)
     flags[column] = cell > 0xff
@@ -299,7 +290,6 @@ simd fn scatter_band(edit cells: [u8], entries: [u8], bytes: [u8], flags: [Bool]
 
   width = bytes.size / band_rows
   for next in 0..width by tile_width {
-    invariant only_runs_changed(cells, old cells, entries, run_size)
     invariant if runs_are_apart(entries, run_size) {
       every done in 0..min(next, width) { holds_column(cells, entries, bytes, flags, done) }
     }
@@ -307,7 +297,6 @@ simd fn scatter_band(edit cells: [u8], entries: [u8], bytes: [u8], flags: [Bool]
     column = min(next, width - tile_width)
     turned = transposed(join_rows(bytes, flags, width, column))
     for row in 0..band_rows {
-      invariant only_runs_changed(cells, old cells, entries, run_size)
       invariant if runs_are_apart(entries, run_size) {
         every done in 0..column + tile_width {
           if done < column + row or column + 8 <= done < column + 8 + row {
@@ -321,7 +310,6 @@ simd fn scatter_band(edit cells: [u8], entries: [u8], bytes: [u8], flags: [Bool]
       store_run(edit cells, left, turned[row], 0)
       prove holds_column(cells, entries, bytes, flags, column + row)
       store_run(edit cells, right, turned[row], 8)
-      prove holds_column(cells, entries, bytes, flags, column + row + 8)
     }
   }
 }
@@ -333,8 +321,6 @@ inline fn join_rows(bytes: [u8], flags: [Bool], width: Size, column: Size) -> Ti
 
   var tile: Tile = [[0; tile_width]; band_rows]
   for row in 0..band_rows {
-    invariant every done in 0..row { is_joined(tile[done], bytes, flags, done * width + column) }
-
     at = row * width + column
     for k in 0..tile_width { tile[row][k] = to_cell(bytes[at + k], flags[at + k]) }
   }
@@ -369,11 +355,6 @@ simd fn gather_band(cells: [u8], entries: [u8], edit bytes: [u8], edit flags: [B
 
     column = min(next, width - tile_width)
     turned = transposed(load_columns(cells, entries, column))
-    prove every row in 0..band_rows {
-      every k in 0..tile_width {
-        has_cell(cells, named(entries, column + k) + row * cell_size, turned[row][k])
-      }
-    }
 
     for row in 0..band_rows {
       invariant every other in 0..band_rows {
@@ -400,8 +381,6 @@ inline fn load_columns(cells: [u8], entries: [u8], column: Size) -> Tile {
 
   var tile: Tile = [[0; tile_width]; band_rows]
   for row in 0..band_rows {
-    invariant every done in 0..row { has_runs(cells, entries, column + done, tile[done]) }
-
     left = entry(entries, column + row, cells.size - run_size)
     right = entry(entries, column + row + 8, cells.size - run_size)
     left_run = cells[left..left + run_size]

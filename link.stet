@@ -28,6 +28,7 @@ pub proof fn comes_back_when_due(from: Sender, to: Receiver) {
     0 <= at < to.position and (to.wire[at] != from.wire[at] or returned == from.message[index])
   }
 
+  // The sender's whole message is due by its last place, which the receiver hasn't passed.
   sender.all_is_due(from)
   plan.due_never_falls(from.plan, to.position, from.last_place())
   later_marks_wait(from.plan, to.plan.marks.size, to.position)
@@ -44,7 +45,6 @@ pub proof fn comes_back_in_order(from: Sender, to: Receiver) {
   }
 
   comes_back_when_due(from, to)
-  sender.all_is_due(from)
 }
 
 // The sender's next mark is only refused if the last one is still ahead, or there's no room.
@@ -56,7 +56,6 @@ pub proof fn accepts_next_mark(from: Sender, to: Receiver) {
   }
 
   was_valid(from.plan, to.plan.marks.size + 1)
-  prove from.plan.up_to(to.plan.marks.size + 1).earlier() == to.plan
 }
 
 // If all the damage is in one burst, a codeword whose layout survives such a burst comes back with
@@ -107,12 +106,7 @@ proof fn was_valid(whole: Plan, count: Int) {
 
   claim whole.up_to(count).is_valid() and whole.up_to(count).start() <= whole.start()
 
-  if count < whole.marks.size {
-    was_valid(whole.earlier(), count)
-    prove whole.earlier().up_to(count) == whole.up_to(count)
-  } else {
-    prove whole.up_to(count) == whole
-  }
+  if count < whole.marks.size { was_valid(whole.earlier(), count) }
 }
 
 // Marks that the wire hasn't passed make no difference to what's due.
@@ -130,10 +124,7 @@ proof fn later_marks_wait(whole: Plan, count: Int, position: Int) {
     was_valid(whole, count + 1)
     later_marks_wait(whole.earlier(), count, position)
     prove whole.earlier().up_to(count) == whole.up_to(count)
-    prove whole.due(position) == whole.earlier().due(position)
     plan.due_never_falls(whole.earlier(), position, whole.start())
-  } else {
-    prove whole.up_to(count) == whole
   }
 }
 

@@ -77,7 +77,6 @@ pub proof fn is_sent_when_due(plan: Plan, position: Int, index: Int) {
   if plan.marks.is_empty() or (index >= plan.before() and position >= plan.start()) {
     proved.is_in_time(plan.layout(), index - plan.before())
   } else {
-    due_never_falls(plan.earlier(), min(position, plan.start()), plan.start())
     is_sent_when_due(plan.earlier(), min(position, plan.start()), index)
   }
 }
@@ -103,6 +102,4 @@ pub proof fn one_more_mark(plan: Plan, mark: Mark) {
   claim longer.earlier() == plan and longer.is_valid() and longer.before() == plan.due(mark.at)
   claim every index in 0..longer.before() { longer.place(index) == plan.place(index) }
   claim every position in 0..mark.at + 1 { longer.due(position) == plan.due(position) }
-
-  prove longer.earlier() == plan
 }

@@ -112,7 +112,6 @@ pub fn Receiver.follow(edit self, mark: Mark) fails BadMark {
   if not @shuffler.has_room_for(mark.next) { fail :no_room }
 
   proof plan.one_more_mark(@plan, mark)
-  proof plan.due_never_falls(@plan, @position, mark.at)
   @plan = proof_only(@plan.then(mark))
   if mark.at == @position {
     @shuffler.restart(mark.next)
@@ -137,6 +136,8 @@ pub fn Receiver.receive(edit self, edit bytes: [u8], edit flags: [Bool]) -> Size
   while done < bytes.size {
     invariant 0 <= count <= done <= bytes.size and @plan == old @plan
     invariant @wire == old @wire + symbols(old bytes, old flags)[..done]
+
+    // What's been returned is packed at the front, and what's still to be read is untouched.
     invariant @message == old @message + symbols(bytes[..count], flags[..count])
     invariant bytes[done..] == (old bytes)[done..] and flags[done..] == (old flags)[done..]
     decreases bytes.size - done
@@ -172,14 +173,12 @@ fn Receiver.pass(edit self, edit bytes: [u8], edit flags: [Bool]) -> Size {
   @shuffler.run(edit bytes, edit flags)
   @message = proof_only(@message + symbols(bytes[filler..], flags[filler..]))
   @position += bytes.size
-  proof plan.due_never_falls(running, @start, @position)
   prove @message.size == running.before() + max(0, @position - @start - @shuffler.layout.delay)
   prove every index in old @message.size..@message.size {
     @wire.get(@plan.place(index)) == @message[index]
   } by {
     since = index - running.before()
     prove @plan.place(index) == @start + meaning.enters(@shuffler.layout, :receiving, since)
-    prove meaning.leaves(@shuffler.layout, :receiving, since) == since + @shuffler.layout.delay
   }
 
   if @ahead is some(mark) and mark.at == @position {

@@ -63,7 +63,6 @@ pub fn best_staggered(needs: Needs) -> Layout? {
   var best: Layout? = none, limit = needs.delay_limit
   for lines in reverse 2..needs.codeword + 1 {
     invariant limit == if best is some(found) { found.delay } else { needs.delay_limit }
-    invariant if best is some(found) { found.shape is :staggered(tried, _) and tried >= lines }
     invariant every tried: Count {
       every step: Count {
         if tried >= lines { is_as_good(best, needs, :staggered(tried, step)) }

@@ -152,7 +152,6 @@ pub fn Sender.change(edit self, next: Layout) -> Mark fails SendError {
   if not @shuffler.has_room_for(next) { fail :no_room }
 
   mark = Mark { number: @marks_made, at: @position + @layout().delay, next }
-  proof plan.one_more_mark(@plan, mark)
   @plan = proof_only(@plan.then(mark))
   @marks_made += 1
   @phase = :changing(mark)
@@ -234,13 +233,10 @@ fn Sender.pass(edit self, edit bytes: [u8], edit flags: [Bool]) {
   prove every index, sent in @message {
     if 0 <= @plan.place(index) < @wire.size { @wire[@plan.place(index)] == sent }
   } by {
-    prove @plan.place(index) == running.place(index)
     if index < running.before() {
       plan.is_sent_when_due(running, @start, index)
     } else {
       proved.is_in_time(@shuffler.layout, index - running.before())
-      prove @plan.place(index)
-        == @start + meaning.leaves(@shuffler.layout, :sending, index - running.before())
     }
   }
 }

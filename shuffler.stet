@@ -66,11 +66,7 @@ pub fn Shuffler.new(layout: Layout, later: [Layout], end: End) -> Shuffler {
   claim result.layout == layout and result.end == end and result.taken.is_empty()
 
   var size = buffer_size(layout)
-  for at, other in later {
-    invariant is_room_for_largest(size, layout, later[..at])
-
-    size = max(size, buffer_size(other))
-  }
+  for other in later { size = max(size, buffer_size(other)) }
 
   var buffer = List.filled(size, u8(0))
   route = route_for(layout, end, edit buffer)

@@ -68,12 +68,7 @@ proof fn further_on(table: [u8], width: Int, from: Int, more: Int) {
   spec row = from / width + more / width
   claim offset_for(table, from + more) == named(table, column) + row * cell_size
 
-  unfold offset_for(table, from + more)
-  if column < width {
-    digits(width, from + more, row, column)
-  } else {
-    digits(width, from + more, row + 1, column - width)
-  }
+  if column >= width { digits(width, from + more, row + 1, column - width) }
 }
 
 pub proof fn digits(width: Int, position: Int, row: Int, column: Int) {
@@ -131,8 +126,6 @@ proof fn cell_of_part(
   claim 0 <= row * width + column < rows * width
   claim offset_for(table, from + row * width + column)
     == row_at + named(entries, column) + row * cell_size
-
-  digits(width, row * width + column, row, column)
 }
 
 proof fn part_is_apart(table: [u8], from: Int, rows: Int, row_at: Int, entries: [u8]) {
@@ -202,14 +195,6 @@ proof fn band_is_held(
   }
 
   claim holds_piece(cells, table, from, bytes, flags, bytes.size)
-
-  width = entries.size / entry_size
-  prove every at in 0..bytes.size {
-    holds(cells, offset_for(table, from + at), bytes[at], flags[at])
-  } by {
-    prove holds_column(cells[row_at..], entries, bytes, flags, at % width)
-    cell_of_part(table, from, band_rows, row_at, entries, at / width, at % width)
-  }
 }
 
 // Storing a part leaves the earlier ones in their cells.

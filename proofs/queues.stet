@@ -116,12 +116,6 @@ pub proof fn start_empty(queues: [Queue], cells: [u8], queued: Int) {
   require are_in_order(queues, queues.size, queued)
 
   claim hold(queues, cells, [], 0, 0)
-
-  prove every queue in queues {
-    every row in 0..queue.lag { has_row(queue, queues.size, cells, [], 0, row) }
-  } by {
-    unfold has_row(queue, queues.size, cells, [], 0, row)
-  }
 }
 
 // Returns which queue the symbol at a position goes into.
@@ -155,7 +149,6 @@ proof fn is_stored_ahead(
   claim passed(width, from, at % width) <= at / width < from / width + reach
 
   cover_columns(queues, queued, fronts, backs)
-  unfold offset_for(fronts, at)
 }
 
 pub proof fn piece_is_apart(
@@ -217,12 +210,9 @@ pub proof fn piece_is_stored(
     }
   } by {
     position = (row - queue.lag) * width + queue.into
-    row_is_before(width, from, row - queue.lag, queue.into)
     row_is_before(width, to, row - queue.lag, queue.into)
-    unfold has_row(queue, width, cells, longer, taken.size - from, row)
     if position < from {
       prove has_row(queue, width, before, taken, taken.size - from, row)
-      unfold has_row(queue, width, before, taken, taken.size - from, row)
       prove every at in from..to {
         (offset_for(fronts, at) - (queue.back + row) * cell_size).abs() >= cell_size
       } by {
@@ -231,7 +221,6 @@ pub proof fn piece_is_stored(
       }
     } else {
       digits(width, position, row - queue.lag, queue.into)
-      unfold offset_for(fronts, position)
       prove grid.holds(
         cells,
         offset_for(fronts, from + (position - from)),
@@ -265,9 +254,6 @@ pub proof fn piece_is_loaded(
 
   width = queues.size
   origin = taken.size - to
-  prove every queue in queues {
-    passed(width, from, queue.out_of) <= passed(width, to, queue.out_of)
-  }
 
   prove every at in 0..bytes.size, queue in queues {
     source = origin + from + at - queue.wait(width)
@@ -277,11 +263,7 @@ pub proof fn piece_is_loaded(
   } by {
     row = (from + at) / width
     digits(width, origin + from + at, origin / width + row, (from + at) % width)
-    row_is_before(width, from, row, queue.out_of)
-    row_is_before(width, to, row - queue.lag, queue.into)
     prove has_row(queue, width, cells, taken, origin, row)
-    unfold has_row(queue, width, cells, taken, origin, row)
-    unfold offset_for(backs, from + at)
   }
 }
 
@@ -308,15 +290,12 @@ pub proof fn are_moved_back(
   claim hold(queues, cells, taken, position % width, position % width)
 
   left = position % width
-  digits(width, left, 0, left)
   prove every queue in queues {
     every row in passed(width, left, queue.out_of)..passed(width, left, queue.into) + queue.lag {
       has_row(queue, width, cells, taken, taken.size - left, row)
     }
   } by {
     prove has_row(queue, width, before, taken, taken.size - position, row + position / width)
-    unfold has_row(queue, width, before, taken, taken.size - position, row + position / width)
-    unfold has_row(queue, width, cells, taken, taken.size - left, row)
   }
 }
 
@@ -351,17 +330,6 @@ proof fn place_by_period(running: Layout, index: Int) {
     :staggered(lines, step) =>
       meaning.place_of(running, index) == index + index % lines * step * lines
   }
-
-  n = running.codeword
-  if running.shape is :staggered(lines, _) { same_remainder(lines, n, index / n, index % n) }
-}
-
-proof fn same_remainder(period: Int, width: Int, row: Int, column: Int) {
-  require period >= 1, width >= 1, width % period == 0, row >= 0, column >= 0
-
-  claim (row * width + column) % period == column % period
-
-  digits(period, row * width + column, row * (width / period) + column / period, column % period)
 }
 
 proof fn rows_are_alike(running: Layout, width: Int, row: Int, column: Int) {
@@ -371,13 +339,6 @@ proof fn rows_are_alike(running: Layout, width: Int, row: Int, column: Int) {
     == row * width + meaning.place_of(running, column)
 
   place_by_period(running, column)
-  place_by_period(running, row * width + column)
-  same_remainder(
-    if running.shape is :staggered(lines, _) { lines } else { running.codeword },
-    width,
-    row,
-    column,
-  )
 }
 
 // No two symbols of a row share a column, going in or coming out.
@@ -387,14 +348,10 @@ pub proof fn columns_differ(running: Layout, end: End, width: Int, a: Int, b: In
   claim meaning.enters(running, end, a) % width != meaning.enters(running, end, b) % width
   claim meaning.leaves(running, end, a) % width != meaning.leaves(running, end, b) % width
 
-  proved.is_in_time(running, a)
-  proved.is_in_time(running, b)
   (row_of_a, row_of_b) =
     (meaning.place_of(running, a) / width, meaning.place_of(running, b) / width)
   rows_are_alike(running, width, row_of_b, a)
   rows_are_alike(running, width, row_of_a, b)
-  digits(width, row_of_b * width + a, row_of_b, a)
-  digits(width, row_of_a * width + b, row_of_a, b)
   proved.places_differ(running, row_of_b * width + a, row_of_a * width + b)
 }
 
@@ -410,7 +367,4 @@ pub proof fn follow_layout(queues: [Queue], running: Layout, end: End, index: In
 
   (row, column) = (index / width, index % width)
   rows_are_alike(running, width, row, column)
-  proved.is_in_time(running, column)
-  leaves = meaning.leaves(running, end, column)
-  digits(width, meaning.leaves(running, end, index), row + leaves / width, leaves % width)
 }

@@ -58,15 +58,6 @@ pub proof fn phase_moves_on(turn: Turn, time: Int, more: Int) {
 
   claim turn.phase(time + more)
     == if turn.phase(time) + more == turn.size() { 0 } else { turn.phase(time) + more }
-
-  unfold turn.phase(time)
-  unfold turn.phase(time + more)
-  since = time + 2 * turn.size() - turn.first - turn.lag()
-  if turn.phase(time) + more == turn.size() {
-    digits(turn.size(), since + more, since / turn.size() + 1, 0)
-  } else {
-    digits(turn.size(), since + more, since / turn.size(), turn.phase(time) + more)
-  }
 }
 
 proof fn turns_block(turn: Turn, block: Int, row: Int, column: Int) {
@@ -77,10 +68,7 @@ proof fn turns_block(turn: Turn, block: Int, row: Int, column: Int) {
     == start + row * turn.columns + column
 
   phase = column * turn.rows + row
-  unfold turn.phase(start + turn.lag() + phase)
-  unfold turn.index(phase)
   digits(turn.size(), (block + 2) * turn.size() + phase, block + 2, phase)
-  digits(turn.rows, phase, column, row)
 }
 
 pub proof fn follows_layout(running: Layout, depth: Count, end: End, index: Int) {
@@ -92,8 +80,6 @@ pub proof fn follows_layout(running: Layout, depth: Count, end: End, index: Int)
   n = running.codeword
   (block, row, column) = (index / n / depth, index / n % depth, index % n)
   prove index == block * (depth * n) + row * n + column
-  prove meaning.place_of(running, index)
-    == (depth - 1) * (n - 1) + block * (depth * n) + column * depth + row
   match end {
     :sending => turns_block(Turn.of(n, depth, end), block, row, column)
     :receiving => turns_block(Turn.of(n, depth, end), block, column, row)
