@@ -11,3 +11,20 @@ test "a receiver carries on past 2^56 symbols" {
   count = receiver.receive(edit wire.bytes, edit wire.flags)
   expect wire.part(0, count) == model.noise(6)
 }
+
+// The fastest link takes 95 years to get this far.
+type Age = Int where 0 <= it <= 9_000_000_000_000_000_000
+
+test "a receiver of any age receives and follows marks as a new one does" (age: Age, pick: u8) {
+  choices = model.layouts(6, 5)
+  layout = choices[Int(pick) % choices.size]
+  var receiver = receiver_from(age, layout)
+  for number in 0..2 {
+    var wire = model.sent(layout, model.noise(12))
+    receiver.follow(Mark { number, at: receiver.position + wire.size(), next: layout })
+    count = receiver.receive(edit wire.bytes, edit wire.flags)
+    expect wire.part(0, count) == model.noise(12)
+  }
+
+  expect receiver.position == age + 2 * (12 + layout.delay)
+}

@@ -11,3 +11,27 @@ test "a sender carries on past 2^56 symbols" {
   sender.send(edit wire.bytes, edit wire.flags)
   expect wire == model.sent(layout, model.noise(6)).part(0, 6)
 }
+
+// The fastest link takes 95 years to get this far.
+type Age = Int where 0 <= it <= 9_000_000_000_000_000_000
+
+test "a sender of any age sends, changes and finishes as a new one does" (age: Age, pick: u8) {
+  choices = model.layouts(6, 5)
+  layout = choices[Int(pick) % choices.size]
+  var sender = sender_from(age, layout)
+  for is_last in [false, true] {
+    var wire = model.noise(12), rest = model.noise(layout.delay)
+    sender.send(edit wire.bytes, edit wire.flags)
+    if is_last {
+      sender.finish()
+    } else {
+      expect sender.change(layout).at == age + 12 + layout.delay
+    }
+
+    expect sender.drain(edit rest.bytes, edit rest.flags) == layout.delay
+    wire.extend(rest)
+    expect wire == model.sent(layout, model.noise(12))
+  }
+
+  expect sender.position == age + 2 * (12 + layout.delay)
+}
