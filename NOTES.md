@@ -20,3 +20,4 @@
 - A stream may be finished partway through a codeword, but a layout can only be changed between codewords. The next layout may be for codewords of another length.
 - A finished sender can't be used again. To push out what's held and then carry on, change to the same layout.
 - A mark that's repeated, out of order, already passed, or not at the end of a codeword is refused.
+- A stream can run for 2^63 places on the wire, which is over 90 years at the package's top speed. An end panics if it would pass that.

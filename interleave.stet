@@ -23,6 +23,7 @@ pub type Sender = sender.Sender
 pub type SendError = sender.SendError
 pub type Receiver = receiver.Receiver
 pub type Mark = mark.Mark
+pub type WirePosition = mark.WirePosition
 pub type BadMark = receiver.BadMark
 
 // Only claims can use these two.

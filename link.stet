@@ -66,12 +66,12 @@ pub proof fn burst_can_be_mended(
   start: Int,
   burst: Size,
   strength: Size,
-  first: Size,
+  first: Int,
 ) {
   spec carrier = from.plan.carrying(first)
   spec n = carrier.layout().codeword
 
-  require are_in_step(from, to), (first - carrier.before()) % n == 0
+  require are_in_step(from, to), first >= 0, (first - carrier.before()) % n == 0
   require meaning.survives(n, carrier.layout().shape, burst, strength)
   require every at, heard in to.wire { start <= at < start + burst or heard == from.wire[at] }
 

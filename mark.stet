@@ -1,11 +1,14 @@
 import ./layout { Layout }
 
+// A count of places on the wire. It isn't a Size, which a fast link would use up within a year.
+pub type WirePosition = Int where it >= 0
+
 // Says where on the wire one layout ends and the next begins. The sender makes it, and the caller
 // carries it to the receiver.
 pub data Mark {
   // How many marks the sender made before this one.
   number: Size,
   // The position on the wire of the next layout's first place.
-  at: Size,
+  at: WirePosition,
   next: Layout,
 }

@@ -1,7 +1,7 @@
 // The end that puts symbols back in order.
 
 import ./layout { Layout }
-import ./mark { Mark }
+import ./mark { Mark, WirePosition }
 import ./meaning
 import ./plan { Plan }
 import ./proved
@@ -28,9 +28,9 @@ pub type Receiver {
   ahead: Mark? = none,
   marks_passed: Size = 0,
   // Where on the wire the current layout began.
-  start: Size = 0,
+  start: WirePosition = 0,
   // How many symbols have been taken from the wire, including filler.
-  pub readonly position: Size = 0,
+  pub readonly position: WirePosition = 0,
   // Its first layout and the marks that it has accepted, all that it has taken, and all that it has
   // returned.
   pub readonly plan: ProofOnly<Plan>,

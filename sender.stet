@@ -1,7 +1,7 @@
 // The end that puts symbols in their places on the wire.
 
 import ./layout { Layout }
-import ./mark { Mark }
+import ./mark { Mark, WirePosition }
 import ./meaning
 import ./plan { Plan }
 import ./proved
@@ -21,16 +21,16 @@ SendError is Shown {
   }
 }
 
-type Phase = open | changing(Mark) | finishing(at: Size)
+type Phase = open | changing(Mark) | finishing(at: WirePosition)
 
 pub type Sender {
   shuffler: Shuffler,
   phase: Phase = :open,
   marks_made: Size = 0,
   // Where on the wire the current layout began.
-  start: Size = 0,
+  start: WirePosition = 0,
   // How many symbols have been put on the wire, including filler.
-  pub readonly position: Size = 0,
+  pub readonly position: WirePosition = 0,
   // Its first layout and the marks that it has made, all that it has taken, and all that it has
   // given.
   pub readonly plan: ProofOnly<Plan>,
