@@ -147,6 +147,16 @@ pub fn Sender.change(edit self, next: Layout) -> Mark fails SendError {
       and @plan == (old @plan).then(result)
   }
 
+  // A caller that drains all that's owed can send again, even if nothing was owed.
+  claim if succeeds {
+    @owed() == (old self).layout().delay
+      and if @owed() > 0 {
+        @closure() == :undrained
+      } else {
+        @closure() is none and @layout() == next
+      }
+  }
+
   @check_open()
   if (@position - @start) % @layout().codeword != 0 { fail :mid_codeword }
   if not @shuffler.has_room_for(next) { fail :no_room }
@@ -178,6 +188,7 @@ pub fn Sender.drain(edit self, edit bytes: [u8], edit flags: [Bool]) -> Size {
   claim never allocates
   claim result == min((old self).owed(), bytes.size) and @owed() == (old self).owed() - result
   claim @wire == old @wire + symbols(bytes[..result], flags[..result])
+  claim bytes[result..] == (old bytes)[result..] and flags[result..] == (old flags)[result..]
 
   // A change is over once nothing is owed, but a finished sender stays finished.
   claim if (old self).closure() != :undrained or @owed() > 0 { @closure() == (old self).closure() }

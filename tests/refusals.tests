@@ -95,6 +95,7 @@ fn check_drain(edit sender: Sender, edit account: SenderAccount, room: Int) {
   var symbols = model.noise(room)
   count = sender.drain(edit symbols.bytes, edit symbols.flags)
   expect count == min(room, account.owed)
+  expect symbols.part(count, room) == model.noise(room).part(count, room)
   account.owed -= count
   account.position += count
 }
