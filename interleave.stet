@@ -81,6 +81,8 @@ pub fn design(needs: Needs) -> Layout fails Refusal {
 // Returns the best rectangular, helical and staggered layouts, in that order. A family is left out
 // if none of its layouts meets the needs.
 pub fn compare(needs: Needs) -> List<Layout> {
+  claim never panics
+  claim terminates
   claim every found in result { meaning.is_sound(found, needs) }
   claim every later in 0..result.size {
     every earlier in 0..later {
@@ -105,4 +107,9 @@ pub fn compare(needs: Needs) -> List<Layout> {
 
 // Returns how many bytes a sender or a receiver allocates for a layout. It can later change to
 // any layout that needs no more.
-pub fn buffer_size(running: Layout) -> Int { shuffler.buffer_size(running) }
+pub fn buffer_size(running: Layout) -> Int {
+  // The ends' claims about their room are in these terms.
+  claim result == shuffler.buffer_size(running)
+
+  shuffler.buffer_size(running)
+}

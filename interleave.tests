@@ -85,3 +85,10 @@ test "the choice is the one that trying every plain interleaver makes" {
     }
   }
 }
+
+test "a buffer is in proportion to the layout's delay and its codeword" {
+  expect buffer_size(Layout(204, :staggered(12, 17))) == 7390
+  for tried in model.layouts(each(1, 2, 47, 204, 1000), 300) {
+    expect tried.delay <= buffer_size(tried) <= 12 * tried.delay + 100 * tried.codeword + 9000
+  }
+}

@@ -49,6 +49,8 @@ Layout is Equal
 pub fn Layout.new(codeword: Count, shape: Shape) -> Layout fails BadShape {
   claim succeeds == (meaning.suits(codeword, shape) and meaning.delay(codeword, shape) <= 1 << 56)
   claim if succeeds { result.codeword == codeword and result.shape == shape }
+  claim (fails :shared_factor) == (shape is :helical(_) and not meaning.suits(codeword, shape))
+  claim (fails :uneven_lines) == (shape is :staggered(_, _) and not meaning.suits(codeword, shape))
 
   // With a shared factor, two symbols would be sent in the same place.
   if shape is :helical(depth) and depth.gcd(codeword) != 1 { fail :shared_factor }
