@@ -1,7 +1,7 @@
 # Notes
 
 ## Open questions about the spec
-- **Which layouts does "least delay" range over?** The spec names three families and doesn't define them. Here they're a block read by columns, a continuous helix whose depth has no factor in common with the codeword's length, and delay lines whose number divides that length, as in DVB and ATSC. A layout outside those, such as 16 lines for a codeword of 255, can have less delay, and isn't considered.
+- **Which layouts does "least delay" range over?** The spec names three families and doesn't define them. Here they're a block read by columns, a continuous helix whose depth has no factor in common with the codeword's length, and delay lines whose number divides that length, as in DVB and ATSC. Other numbers of lines aren't considered, and often have less delay. For codewords of 255, a strength of 16 and a burst of 93, `design` refuses any limit under 1,524, though 6 lines with a step of 43 need only 1,290. For that code they win at about two thirds of the bursts up to 600, by 3% on average. Allowing them would change what `design` returns, and make it slower, since each line that a codeword can start on has to be tried.
 - **How does a mark reach the receiver?** The caller carries it, by its own framing or control channel. A mark among the symbols could be destroyed by the very bursts that the package is for, or be imitated by data.
 - **Is the delay limit for one end or both?** Both: it's the time from entering the sender to leaving the receiver, counted in symbols.
 
