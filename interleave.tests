@@ -6,17 +6,47 @@ fn shape_for(codeword: Count, strength: Size, burst: Size) -> Shape {
   design(Needs { codeword, strength, burst, delay_limit: no_limit }).shape
 }
 
+fn compared(needs: Needs) -> List<(Shape, Int)> {
+  compare(needs).map(found => (found.shape, found.delay))
+}
+
 test "the three families are compared for DVB's code" {
   needs = Needs { codeword: 204, strength: 8, burst: 96, delay_limit: 5000 }
-  expect compare(needs).map(found => (found.shape, found.delay))
+  expect compared(needs)
     == [(:rectangular(12), 4466), (:helical(13), 2436), (:staggered(12, 17), 2244)]
   expect design(needs) == Layout(204, :staggered(12, 17))
+  expect design(Needs { ..needs, delay_limit: 3000 }) == Layout(204, :staggered(12, 17))
 }
 
 test "a request is met at exactly its least delay, and refused below that" {
   needs = Needs { codeword: 255, strength: 16, burst: 256, delay_limit: 3810 }
   expect design(needs).delay == 3810
   expect design(Needs { ..needs, delay_limit: 3809 }) fails :over_delay_limit
+}
+
+test "lines that don't divide the codeword are chosen when they have the least delay" {
+  needs = Needs { codeword: 255, strength: 16, burst: 93, delay_limit: 1290 }
+  expect design(needs) == Layout(255, :staggered(6, 43))
+  expect design(Needs { ..needs, delay_limit: 1289 }) fails :over_delay_limit
+  expect compared(Needs { ..needs, delay_limit: 4000 })
+    == [(:rectangular(6), 2540), (:helical(7), 1524), (:staggered(6, 43), 1290)]
+}
+
+test "a helix wins a tie with uneven lines" {
+  needs = Needs { codeword: 7, strength: 3, burst: 7, delay_limit: 100 }
+  expect compared(needs) == [(:rectangular(3), 24), (:helical(3), 12), (:staggered(3, 2), 12)]
+  expect design(needs).shape == :helical(3)
+}
+
+test "no more lines are tried than the codeword has symbols" {
+  chosen = design(Needs { codeword: 6, strength: 1, burst: 8, delay_limit: 100 })
+  expect chosen.shape == :helical(11) and chosen.delay == 50
+}
+
+test "uneven lines are found for a long codeword" {
+  chosen =
+    design(Needs { codeword: 64_800, strength: 1000, burst: 100_000, delay_limit: 100_000_000 })
+  expect chosen.shape == :staggered(65, 1536) and chosen.delay == 6_389_760
 }
 
 test "a burst that the code can mend unaided costs no delay" {

@@ -51,6 +51,20 @@ test "DVB's interleaver lets a code that mends 8 symbols survive a burst of 96, 
   expect not dvb.survives(burst: 97, strength: 8)
 }
 
+test "ATSC's interleaver lets a code that mends 10 symbols survive a burst of 522, and no more" {
+  atsc = Layout(207, :staggered(52, 4))
+  expect atsc.delay == 10_608
+  expect atsc.survives(burst: 522, strength: 10)
+  expect not atsc.survives(burst: 523, strength: 10)
+}
+
+// The first codeword would survive a burst of 3, but the second has three symbols side by side.
+test "a layout survives a burst only if every codeword does" {
+  uneven = Layout(5, :staggered(3, 1))
+  expect uneven.survives(burst: 2, strength: 2)
+  expect not uneven.survives(burst: 3, strength: 2)
+}
+
 test "a layout survives exactly the bursts that its plain interleaver does" {
   codeword = each(1..=12)
   for layout in model.layouts(codeword, 5) {

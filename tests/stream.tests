@@ -69,6 +69,38 @@ test "a finished sender takes nothing more, and an open one has nothing to drain
   expect sender.finish() fails :finished
 }
 
+// A dot stands for filler.
+fn letters(text: Str) -> Symbols {
+  bytes = text.bytes.map(letter => if letter == '.' { u8(0) } else { letter })
+  Symbols { bytes, flags: List.filled(text.size, false) }
+}
+
+test "the dealing to uneven lines doesn't restart at a codeword" {
+  layout = Layout(5, :staggered(3, 1))
+  var sender = Sender(layout), receiver = Receiver(layout)
+  var wire = send(edit sender, letters("ABCDEFGHIJ"))
+  sender.finish()
+  wire.extend(drain(edit sender, 4))
+
+  expect layout.delay == 6 and wire == letters("A..DB.GECJHF..I.")
+  expect receive(edit receiver, wire, 4) == letters("ABCDEFGHIJ")
+}
+
+test "the dealing to uneven lines starts afresh after a change" {
+  layout = Layout(5, :staggered(3, 1))
+  var sender = Sender(layout), receiver = Receiver(layout)
+  var wire = send(edit sender, letters("ABCDE"))
+  mark = sender.change(layout)
+  wire.extend(drain(edit sender, 4))
+  wire.extend(send(edit sender, letters("FGHIJ")))
+  sender.finish()
+  wire.extend(drain(edit sender, 4))
+
+  expect mark.at == 11 and wire == letters("A..DB..EC..F..IG..JH..")
+  receiver.follow(mark)
+  expect receive(edit receiver, wire, 4) == letters("ABCDEFGHIJ")
+}
+
 type Small = Int where 1 <= it <= 12
 
 // A stretch of the stream that's sent in one layout.
