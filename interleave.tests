@@ -90,7 +90,9 @@ test "the choice is the one that trying every plain interleaver makes" {
 
   // A depth or a step of more than limit + 1 is over the limit, or else it moves nothing.
   layouts = model.layouts(codeword, limit + 1).filter(tried => tried.delay <= limit)
-  wires = layouts.map(tried => model.wire(codeword, tried.shape, 3 * codeword))
+
+  // With this many codewords, one starts on each line that any can.
+  wires = layouts.map(tried => model.wire(codeword, tried.shape, max(3, codeword) * codeword))
   for burst in 0..=20 {
     damages = wires.map(wire => model.worst_damage(wire, codeword, burst))
     for strength in 0..=codeword {

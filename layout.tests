@@ -68,7 +68,8 @@ test "a layout survives a burst only if every codeword does" {
 test "a layout survives exactly the bursts that its plain interleaver does" {
   codeword = each(1..=12)
   for layout in model.layouts(codeword, 5) {
-    wire = model.wire(codeword, layout.shape, 6 * codeword)
+    // With this many codewords, one starts on each line that any can.
+    wire = model.wire(codeword, layout.shape, max(6, codeword) * codeword)
     for burst in 0..=30 {
       damage = model.worst_damage(wire, codeword, burst)
       for strength in 0..=codeword + 1 {

@@ -8,7 +8,7 @@ pub spec fn suits(codeword: Int, shape: Shape) -> Bool {
   match shape {
     :rectangular(_) => true
     :helical(depth) => are_coprime(depth, codeword)
-    :staggered(lines, _) => codeword % lines == 0
+    :staggered(lines, _) => lines <= codeword
   }
 }
 

@@ -69,9 +69,7 @@ pub fn layouts(codeword: Int, largest: Int) -> List<Layout> {
   for size in 1..=largest {
     found.push(Layout(codeword, :rectangular(size)))
     if size.gcd(codeword) == 1 { found.push(Layout(codeword, :helical(size))) }
-    for lines in 1..=codeword {
-      if codeword % lines == 0 { found.push(Layout(codeword, :staggered(lines, size))) }
-    }
+    for lines in 1..=codeword { found.push(Layout(codeword, :staggered(lines, size))) }
   }
 
   found
