@@ -1,19 +1,19 @@
 # Notes
 
 ## Open questions about the spec
-- **Which layouts does "least delay" range over?** The spec names three families and doesn't define them. Here they're a block read by columns, a continuous helix whose depth has no factor in common with the codeword's length, and delay lines whose number divides that length, as in DVB and ATSC. Other numbers of lines aren't considered, and often have less delay. For codewords of 255, a strength of 16 and a burst of 93, `design` refuses any limit under 1,524, though 6 lines with a step of 43 need only 1,290. For that code they win at about two thirds of the bursts up to 600, by 3% on average. Allowing them would change what `design` returns, and make it slower, since each line that a codeword can start on has to be tried.
-- **How does a mark reach the receiver?** The caller carries it, by its own framing or control channel. A mark among the symbols could be destroyed by the very bursts that the package is for, or be imitated by data.
-- **Is the delay limit for one end or both?** Both: it's the time from entering the sender to leaving the receiver, counted in symbols.
+None.
 
 ## Rules that must always hold
 1. Every symbol I send comes back once, in order and with its doubt flag, even across a layout change.
-2. No burst within the length that I stated damages more symbols of one codeword than my code can mend, wherever it lands, even on a layout change.
-3. I get the qualifying layout with the least delay, and I'm refused only if none is within my delay limit.
+2. No burst within the length that I stated damages more symbols of one codeword than my code can mend, wherever it lands and whichever line the codeword starts on, even on a layout change.
+3. I get the qualifying layout with the least delay, uneven lines included, and I'm refused only if none is within my delay limit.
 4. A symbol comes back after exactly the delay that its layout states.
 5. Once a sender or a receiver is made, it takes no more memory.
 6. A call that's refused changes nothing.
 
 ## Other rules
+- The delay limit covers both ends: it's the time from entering the sender to leaving the receiver, counted in symbols.
+- The caller carries each mark, by its own framing or control channel. A mark among the symbols could be destroyed by a burst, or be imitated by data.
 - If layouts tie for the least delay, rectangular is chosen before helical, and helical before staggered. Among staggered ones, the one with the fewest lines is chosen.
 - If the code can mend the burst with no spreading, the choice is `:rectangular(1)`, which has no delay and no buffer.
 - Filler is a zero byte that isn't in doubt. Damage to it is ignored.

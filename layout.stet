@@ -1,7 +1,7 @@
 // The three families of layouts, and where each one puts a symbol on the wire.
 
+import ./dealing
 import ./meaning
-import ./proofs/gaps
 
 pub type Count = Size where it >= 1
 
@@ -23,13 +23,13 @@ Shape is Shown {
   }
 }
 
-pub type BadShape = shared_factor | uneven_lines | delay_overflows
+pub type BadShape = shared_factor | too_many_lines | delay_overflows
 
 BadShape is Shown {
   fn text(self) -> Text {
     match self {
       :shared_factor => "a helix's depth can't have a factor in common with the codeword's length"
-      :uneven_lines => "the number of delay lines has to divide the codeword's length"
+      :too_many_lines => "there can't be more delay lines than a codeword has symbols"
       :delay_overflows => "the layout's delay would be more than 2^56 symbols"
     }
   }
@@ -50,13 +50,13 @@ pub fn Layout.new(codeword: Count, shape: Shape) -> Layout fails BadShape {
   claim succeeds == (meaning.suits(codeword, shape) and meaning.delay(codeword, shape) <= 1 << 56)
   claim if succeeds { result.codeword == codeword and result.shape == shape }
   claim (fails :shared_factor) == (shape is :helical(_) and not meaning.suits(codeword, shape))
-  claim (fails :uneven_lines) == (shape is :staggered(_, _) and not meaning.suits(codeword, shape))
+  claim (fails :too_many_lines)
+    == (shape is :staggered(_, _) and not meaning.suits(codeword, shape))
 
   // With a shared factor, two symbols would be sent in the same place.
   if shape is :helical(depth) and depth.gcd(codeword) != 1 { fail :shared_factor }
 
-  // With uneven lines, codewords would start on different lines, and not all be spread alike.
-  if shape is :staggered(lines, _) and codeword % lines != 0 { fail :uneven_lines }
+  if shape is :staggered(lines, _) and lines > codeword { fail :too_many_lines }
 
   delay = delay_of(codeword, shape) else fail :delay_overflows
   Layout { codeword, shape, delay }
@@ -83,44 +83,27 @@ pub fn Layout.place(self, index: Size) -> Int {
   claim never panics
   claim result == meaning.place(@codeword, @shape, index / @codeword, index % @codeword)
 
-  @start_of(index / @codeword) + @offset_of(index % @codeword)
-}
-
-// Returns the position on the wire of a codeword's first symbol.
-fn Layout.start_of(self, number: Size) -> Int {
-  claim result == meaning.start(@codeword, @shape, number)
-
-  :rectangular(depth) = @shape else return number * @codeword
-
-  // A block starts late by half the delay, so that its first column is complete when it's due.
-  row = number % depth
-  @delay / 2 + (number - row) * @codeword + row
-}
-
-// Returns how far a symbol is sent after the first of its codeword, which is alike for them all.
-fn Layout.offset_of(self, symbol: Size) -> Int {
-  claim result == meaning.offset(@shape, symbol)
-
   match @shape {
-    :rectangular(depth) | :helical(depth) => symbol * depth
-    :staggered(lines, step) => symbol + symbol % lines * step * lines
+    :rectangular(depth) => {
+      // A block starts late by half the delay, so that its first column is complete when it's due.
+      (number, symbol) = (index / @codeword, index % @codeword)
+      row = number % depth
+      @delay / 2 + (number - row) * @codeword + row + symbol * depth
+    }
+    :helical(depth) => index + index % @codeword * (depth - 1)
+    :staggered(lines, step) => index + index % lines * step * lines
   }
 }
 
 // Whether no run of `burst` places on the wire holds more than `strength` symbols of one codeword.
-// This sorts the places of a codeword, and takes time and memory to match.
+// For a staggered layout, this takes time in proportion to the codeword's length at worst.
 pub fn Layout.survives(self, burst: Size, strength: Size) -> Bool {
   claim result == meaning.survives(@codeword, @shape, burst, strength)
 
-  var offsets = List.filled_by(@codeword, symbol => @offset_of(symbol))
-  spec unsorted = offsets
-  offsets.sort()
-  proof gaps.gaps_decide(@codeword, @shape, unsorted, offsets, burst, strength)
-  for last in strength..offsets.size {
-    if offsets[last] - offsets[last - strength] < burst { return false }
+  match @shape {
+    :rectangular(depth) | :helical(depth) => min(burst.ceil_div(depth), @codeword) <= strength
+    :staggered(lines, step) => dealing.survives(@codeword, lines, step, burst, strength)
   }
-
-  true
 }
 
 // The sender puts symbols in their places, and the receiver puts them back in order.

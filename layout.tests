@@ -10,7 +10,7 @@ test "each family, worked by hand" {
 
 test "the interleavers of DVB and ATSC have their published delays" {
   expect Layout(204, :staggered(12, 17)).delay == 2244
-  expect Layout(208, :staggered(52, 4)).delay == 10608
+  expect Layout(207, :staggered(52, 4)).delay == 10608
 }
 
 test "places and delays match the plain interleavers" {
@@ -32,8 +32,8 @@ test "places and delays match the plain interleavers" {
 
 test "a shape that doesn't suit the codeword is refused" {
   expect Layout(6, :helical(4)) fails :shared_factor
-  expect Layout(6, :staggered(4, 1)) fails :uneven_lines
-  expect Layout(6, :staggered(12, 1)) fails :uneven_lines
+  expect Layout(6, :staggered(7, 1)) fails :too_many_lines
+  expect Layout(6, :staggered(12, 1)) fails :too_many_lines
 }
 
 test "a delay that's too large to count is refused" {
@@ -53,7 +53,6 @@ test "DVB's interleaver lets a code that mends 8 symbols survive a burst of 96, 
 
 test "ATSC's interleaver lets a code that mends 10 symbols survive a burst of 522, and no more" {
   atsc = Layout(207, :staggered(52, 4))
-  expect atsc.delay == 10_608
   expect atsc.survives(burst: 522, strength: 10)
   expect not atsc.survives(burst: 523, strength: 10)
 }
@@ -77,4 +76,27 @@ test "a layout survives exactly the bursts that its plain interleaver does" {
       }
     }
   }
+}
+
+type Length = Int where 1 <= it <= 60
+type Step = Int where 1 <= it <= 12
+
+test "any delay lines survive exactly the bursts that plain ones do" (
+  a: Length,
+  b: Length,
+  step: Step,
+  pick: u16,
+) {
+  (lines, codeword) = (min(a, b), max(a, b))
+  layout = Layout(codeword, :staggered(lines, step))
+  burst = 1 + Int(pick) % (layout.delay + codeword)
+  damage = model.worst_damage(model.wire(codeword, layout.shape, lines * codeword), codeword, burst)
+  expect layout.survives(burst, damage) and not layout.survives(burst, damage - 1)
+}
+
+test "a codeword that's too long to list can be asked about" {
+  huge = 1 << 56
+  expect Layout(huge - 1, :helical(2)).survives(burst: huge, strength: huge / 2)
+  expect not Layout(huge - 1, :helical(2)).survives(burst: huge, strength: huge / 2 - 1)
+  expect not Layout(huge, :staggered(3, huge / 6)).survives(burst: huge, strength: 1)
 }

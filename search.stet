@@ -59,21 +59,17 @@ pub fn best_staggered(needs: Needs) -> Layout? {
     return within(needs.delay_limit, needs.codeword, :staggered(1, 1))
   }
 
-  // A line for each symbol is usually near the best, so trying it first rules out most others.
-  var best: Layout? = none, limit = needs.delay_limit
-  for lines in reverse 2..needs.codeword + 1 {
-    invariant limit == if best is some(found) { found.delay } else { needs.delay_limit }
+  // The fewest lines that will do are usually near the best, and their delay rules out most others.
+  var best: Layout? = none
+  for lines in 2..needs.codeword + 1 {
     invariant every tried: Count {
       every step: Count {
-        if tried >= lines { is_as_good(best, needs, :staggered(tried, step)) }
+        if tried < lines { is_as_good(best, needs, :staggered(tried, step)) }
       }
     }
 
-    if needs.codeword % lines != 0 { continue }
-    if least_step(needs, lines, limit) is some(found) {
-      best = found
-      limit = found.delay
-    }
+    limit = if best is some(found) { found.delay - 1 } else { needs.delay_limit }
+    if least_step(needs, lines, limit) is some(found) { best = found }
   }
 
   best
@@ -97,7 +93,7 @@ fn least_depth(needs: Needs) -> Count? {
 // the wire, and then there's no simple formula for the step. But a longer step never does worse, so
 // the least can be found by halving.
 fn least_step(needs: Needs, lines: Count, limit: Size) -> Layout? {
-  require lines >= 2, needs.codeword % lines == 0, limit <= needs.delay_limit
+  require 2 <= lines <= needs.codeword, limit <= needs.delay_limit
 
   claim is_sound(result, needs)
   claim if result is some(found) {
@@ -180,7 +176,7 @@ proof fn deep_enough(needs: Needs) {
 }
 
 proof fn steps_are_ordered(needs: Needs, lines: Count, limit: Size) {
-  require lines >= 2, needs.codeword % lines == 0
+  require lines >= 2
 
   claim every step: Count {
     (meaning.delay(needs.codeword, :staggered(lines, step)) <= limit)
