@@ -2,6 +2,7 @@
 
 import ./dealing
 import ./meaning
+import ./proofs/gaps
 
 pub type Count = Size where it >= 1
 
@@ -101,7 +102,10 @@ pub fn Layout.survives(self, burst: Size, strength: Size) -> Bool {
   claim result == meaning.survives(@codeword, @shape, burst, strength)
 
   match @shape {
-    :rectangular(depth) | :helical(depth) => min(burst.ceil_div(depth), @codeword) <= strength
+    :rectangular(depth) | :helical(depth) => {
+      proof gaps.evenly_spaced(@codeword, @shape, depth, burst, strength)
+      min(burst.ceil_div(depth), @codeword) <= strength
+    }
     :staggered(lines, step) => dealing.survives(@codeword, lines, step, burst, strength)
   }
 }

@@ -80,19 +80,16 @@ pub proof fn burst_can_be_mended(
   comes_back_when_due(from, to)
   codeword_is_whole(from.plan, first)
   shape = carrier.layout().shape
-  begins = meaning.Position {
-    value: start - carrier.start() - meaning.start(n, shape, (first - carrier.before()) / n),
-  }
-
+  hit = meaning.Landing { number: (first - carrier.before()) / n, from: start - carrier.start() }
   prove every symbol in 0..n {
     if is_wrong(from, to, first + symbol) {
-      begins.value <= meaning.offset(shape, symbol) < begins.value + burst
+      hit.from <= meaning.place(n, shape, hit.number, symbol) < hit.from + burst
     }
   } by {
-    grid.digits(n, first - carrier.before() + symbol, (first - carrier.before()) / n, symbol)
+    grid.digits(n, first - carrier.before() + symbol, hit.number, symbol)
   }
 
-  prove meaning.damage(n, shape, begins.value, burst) <= strength
+  prove meaning.damage(n, shape, hit.number, hit.from, burst) <= strength
 }
 
 // Whether the symbol at an index has come back, and isn't the one that was sent.

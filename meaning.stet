@@ -1,6 +1,6 @@
 // The terms that the package's claims are written in. None of this is compiled.
 
-import ./layout { End, Layout, Shape }
+import ./layout { Count, End, Layout, Shape }
 import ./search { Needs }
 
 // Whether a shape is one of the package's layouts for codewords of this length.
@@ -26,10 +26,22 @@ pub spec fn delay(codeword: Int, shape: Shape) -> Int {
 
 // The position on the wire of a symbol of the codeword that has this number.
 pub spec fn place(codeword: Int, shape: Shape, number: Int, symbol: Int) -> Int {
-  start(codeword, shape, number) + offset(shape, symbol)
+  match shape {
+    :rectangular(depth) => {
+      block_start = (depth - 1) * (codeword - 1) + number / depth * depth * codeword
+      block_start + number % depth + symbol * depth
+    }
+    :helical(depth) => number * codeword + symbol * depth
+    :staggered(lines, step) => dealt_place(lines, step, number * codeword + symbol)
+  }
 }
 
-// The same, for the symbol at an index that counts from the layout's start.
+// Dealing takes no notice of where codewords start.
+pub spec fn dealt_place(lines: Count, step: Count, index: Int) -> Int {
+  index + index % lines * step * lines
+}
+
+// The position on the wire of the symbol at an index that counts from the layout's start.
 pub spec fn place_of(running: Layout, index: Int) -> Int {
   place(running.codeword, running.shape, index / running.codeword, index % running.codeword)
 }
@@ -44,33 +56,25 @@ pub spec fn leaves(running: Layout, end: End, index: Int) -> Int {
   if end is :sending { place_of(running, index) } else { index + running.delay }
 }
 
-pub spec fn start(codeword: Int, shape: Shape, number: Int) -> Int {
-  :rectangular(depth) = shape else return number * codeword
-  (depth - 1) * (codeword - 1) + number / depth * depth * codeword + number % depth
-}
-
-pub spec fn offset(shape: Shape, symbol: Int) -> Int {
-  match shape {
-    :rectangular(depth) | :helical(depth) => symbol * depth
-    :staggered(lines, step) => symbol + symbol % lines * step * lines
-  }
-}
-
 // Whether a layout can end after this many places: some whole codewords, and then its delay.
 pub spec fn can_end_after(running: Layout, places: Int) -> Bool {
   places >= running.delay and (places - running.delay) % running.codeword == 0
 }
 
-// A position on the wire, which unlike an Int in code has no limit.
-pub spec data Position { value: Int }
+// A codeword's number and a burst's first place, which unlike Ints in code have no limit.
+pub spec data Landing { number: Int, from: Int } where number >= 0
 
-// How many symbols of a codeword are in a burst that begins `from` places after its first.
-pub spec fn damage(codeword: Int, shape: Shape, from: Int, burst: Int) -> Int {
-  range_list(0, codeword).count(symbol => from <= offset(shape, symbol) < from + burst)
+// How many symbols of the codeword that has this number are in a burst that begins at `from`.
+pub spec fn damage(codeword: Int, shape: Shape, number: Int, from: Int, burst: Int) -> Int {
+  range_list(0, codeword).count(symbol => {
+    from <= place(codeword, shape, number, symbol) < from + burst
+  })
 }
 
 pub spec fn survives(codeword: Int, shape: Shape, burst: Int, strength: Int) -> Bool {
-  every from: Position { damage(codeword, shape, from.value, burst) <= strength }
+  every hit: Landing {
+    damage(codeword, shape, hit.number, hit.from, burst) <= strength
+  }
 }
 
 pub spec fn qualifies(needs: Needs, shape: Shape) -> Bool {

@@ -33,9 +33,8 @@ pub proof fn protects_every_codeword(
     from <= meaning.place(running.codeword, running.shape, number, symbol) < from + burst
   }) <= strength
 
-  n = running.codeword
-  after_first = meaning.Position { value: from - meaning.start(n, running.shape, number) }
-  prove meaning.damage(n, running.shape, after_first.value, burst) <= strength
+  hit = meaning.Landing { number, from }
+  prove meaning.damage(running.codeword, running.shape, hit.number, hit.from, burst) <= strength
 }
 
 // The first two laws again, for an index of any size.
@@ -69,14 +68,15 @@ proof fn same_place(n: Int, shape: Shape, a: Int, i: Int, b: Int, j: Int) {
       if j > i { no_early_multiple(n, depth, j - i, a - b) }
     }
     :staggered(lines, step) => {
-      share = n / lines
+      (x, y) = (a * n + i, b * n + j)
       same_digits(
         lines,
-        a * share + i / lines + i % lines * step,
-        i % lines,
-        b * share + j / lines + j % lines * step,
-        j % lines,
+        x / lines + x % lines * step,
+        x % lines,
+        y / lines + y % lines * step,
+        y % lines,
       )
+      same_digits(n, a, i, b, j)
     }
   }
 }

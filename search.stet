@@ -62,6 +62,8 @@ pub fn best_staggered(needs: Needs) -> Layout? {
   // The fewest lines that will do are usually near the best, and their delay rules out most others.
   var best: Layout? = none
   for lines in 2..needs.codeword + 1 {
+    invariant is_sound(best, needs)
+      and if best is some(found) { found.shape is :staggered(fewer, _) and 2 <= fewer < lines }
     invariant every tried: Count {
       every step: Count {
         if tried < lines { is_as_good(best, needs, :staggered(tried, step)) }

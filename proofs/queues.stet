@@ -339,6 +339,9 @@ proof fn rows_are_alike(running: Layout, width: Int, row: Int, column: Int) {
     == row * width + meaning.place_of(running, column)
 
   place_by_period(running, column)
+  place_by_period(running, row * width + column)
+  period = if running.shape is :staggered(lines, _) { lines } else { running.codeword }
+  digits(period, row * width + column, row * (width / period) + column / period, column % period)
 }
 
 // No two symbols of a row share a column, going in or coming out.

@@ -1,11 +1,12 @@
 // A staggered layout with a longer step survives every burst that one with a shorter step does.
 //
-// A burst's damage is the sum of its damage to each line's share of the codeword. That's greatest
-// where the burst is centered on the share, and falls away to both sides. A shorter step draws all
-// the shares toward the one that's best centered, so the same burst damages each at least as much.
+// A burst's damage to one line's share of a codeword is greatest where they begin together, and
+// never rises to either side. A shorter step draws all the shares toward the one that begins
+// nearest to the burst, so the same burst damages each at least as much.
 
 import ../layout { Count }
-import ../meaning { Position }
+import ../meaning { Landing }
+import ./shares { Burst }
 
 pub proof fn longer_is_no_worse(
   n: Count,
@@ -15,159 +16,61 @@ pub proof fn longer_is_no_worse(
   burst: Size,
   strength: Size,
 ) {
-  require n % lines == 0, step <= longer
-  require meaning.survives(n, :staggered(lines, step), burst, strength)
+  require step <= longer, meaning.survives(n, :staggered(lines, step), burst, strength)
   decreases longer
 
   claim meaning.survives(n, :staggered(lines, longer), burst, strength)
 
   if step < longer {
     longer_is_no_worse(n, lines, step, longer - 1, burst, strength)
-    prove every from: Position {
-      meaning.damage(n, :staggered(lines, longer), from.value, burst) <= strength
+    prove every hit: Landing {
+      meaning.damage(n, :staggered(lines, longer), hit.number, hit.from, burst) <= strength
     } by {
-      one_longer(n, lines, longer - 1, from.value, burst, strength)
+      one_longer(n, lines, longer - 1, hit, burst, strength)
     }
   }
 }
 
-proof fn one_longer(n: Count, lines: Count, step: Count, from: Int, burst: Size, strength: Size) {
-  require n % lines == 0, step < 1 << 56
-  require meaning.survives(n, :staggered(lines, step), burst, strength)
+proof fn one_longer(n: Count, lines: Count, step: Count, hit: Landing, size: Size, strength: Size) {
+  require step < 1 << 56, meaning.survives(n, :staggered(lines, step), size, strength)
 
-  claim meaning.damage(n, :staggered(lines, step + 1), from, burst) <= strength
+  claim meaning.damage(n, :staggered(lines, step + 1), hit.number, hit.from, size) <= strength
 
-  share = n / lines
-  stride = step * lines + 1
-  center = quotient(2 * from + burst - ((share - 2) * lines + 1 - 2 * stride), 2 * (stride + lines))
-  moved = Position { value: from - center * lines }
-  drawn_together(lines, share, lines, stride, from, burst, center)
-  damage_by_lines(share, 0, lines, step, moved.value, burst)
-  damage_by_lines(share, 0, lines, step + 1, from, burst)
+  first = hit.number * n
+  center = shares.rounded_up(hit.from - first - step * lines, (step + 1) * lines)
+  moved = Landing { number: hit.number, from: hit.from - center * lines }
+  wide = Burst { lines, step: step + 1, from: hit.from, size }
+  narrow = Burst { lines, step, from: moved.from, size }
+  drawn_together(lines, wide, narrow, center, first, first + n)
+  shares.lines_add_up(wide, first, n)
+  shares.lines_add_up(narrow, first, n)
+  shares.damages_codeword(wide, n, hit.number, n)
+  shares.damages_codeword(narrow, n, hit.number, n)
 
   // The moved burst does at least as much damage at the shorter step, which survives it.
-  prove meaning.damage(n, :staggered(lines, step), moved.value, burst) <= strength
+  prove meaning.damage(n, :staggered(lines, step), moved.number, moved.from, size) <= strength
 }
 
-spec fn quotient(a: Int, b: Int) -> Int {
-  require b > 0
+proof fn drawn_together(count: Int, wide: Burst, narrow: Burst, center: Int, first: Int, end: Int) {
+  spec lines = narrow.lines
+  spec step = narrow.step
 
-  claim result * b <= a < result * b + b
-
-  if a >= 0 { a / b } else { -((b - 1 - a) / b) }
-}
-
-spec fn hit(at: Int, from: Int, burst: Int) -> Int { Int(from <= at < from + burst) }
-
-// The damage to one line's share, whose symbols are `lines` apart and begin at 0.
-spec fn to_share(share: Int, lines: Int, from: Int, burst: Int) -> Int {
-  if share <= 0 { return 0 }
-  to_share(share - 1, lines, from, burst) + hit((share - 1) * lines, from, burst)
-}
-
-// The damage to the shares of the first `count` lines, which begin `stride` apart.
-spec fn to_lines(count: Int, share: Int, lines: Int, stride: Int, from: Int, burst: Int) -> Int {
-  if count <= 0 { return 0 }
-  to_lines(count - 1, share, lines, stride, from, burst)
-    + to_share(share, lines, from - (count - 1) * stride, burst)
-}
-
-// After some whole rounds of the lines, the first `extra` lines have been dealt one more symbol.
-proof fn damage_by_lines(
-  rounds: Int,
-  extra: Int,
-  lines: Count,
-  step: Count,
-  from: Int,
-  burst: Int,
-) {
-  require rounds >= 0, 0 <= extra <= lines
-  decreases rounds * (lines + 1) + extra
-
-  spec stride = step * lines + 1
-  claim meaning.damage(rounds * lines + extra, :staggered(lines, step), from, burst)
-    == to_lines(lines, rounds, lines, stride, from, burst)
-      + to_lines(extra, rounds + 1, lines, stride, from, burst)
-      - to_lines(extra, rounds, lines, stride, from, burst)
-
-  if extra > 0 {
-    symbol = rounds * lines + extra - 1
-    damage_by_lines(rounds, extra - 1, lines, step, from, burst)
-    prove symbol % lines == extra - 1
-  } else if rounds > 0 {
-    damage_by_lines(rounds - 1, lines, lines, step, from, burst)
-  } else {
-    none_dealt(lines, lines, stride, from, burst)
-  }
-}
-
-proof fn none_dealt(count: Int, lines: Int, stride: Int, from: Int, burst: Int) {
-  claim to_lines(count, 0, lines, stride, from, burst) == 0
-}
-
-proof fn drawn_together(
-  count: Int,
-  share: Int,
-  lines: Count,
-  stride: Int,
-  from: Int,
-  burst: Int,
-  center: Int,
-) {
-  require share >= 1, stride >= 1
-  require (share - 2) * lines + 1 - 2 * stride
-    <= 2 * (from - center * (stride + lines)) + burst
-    <= share * lines + 1 + 2 * stride
+  require wide.lines == lines, wide.size == narrow.size, wide.step == step + 1, first <= end
+  require narrow.from == wide.from - center * lines
+  require (center - 1) * step * lines <= narrow.from - first <= (center + 1) * step * lines
   decreases count
 
-  claim to_lines(count, share, lines, stride + lines, from, burst)
-    <= to_lines(count, share, lines, stride, from - center * lines, burst)
+  claim wide.damage_by_lines(count, first, end) <= narrow.damage_by_lines(count, first, end)
 
   if count > 0 {
     line = count - 1
-    drawn_together(line, share, lines, stride, from, burst, center)
-    after = from - center * lines - line * stride
-    if line > center {
-      rises_to_center(share, lines, after, burst, line - center)
-    } else if line < center {
-      falls_from_center(share, lines, after, burst, center - line)
-    }
+    drawn_together(line, wide, narrow, center, first, end)
+    shares.turns_keep_order(lines, line, narrow.from, wide.from, center)
+    shares.turns_keep_order(lines, line, narrow.from + wide.size, wide.from + wide.size, center)
+    shares.turns_keep_order(lines, line, wide.from, wide.from + wide.size, 0)
+    shares.turns_keep_order(lines, line, first, end, 0)
+    shares.turns_keep_order(lines, line, first, narrow.from, line * step)
+    prove if line > center { narrow.from - first <= line * step * lines }
+    prove if line < center { narrow.from - first >= line * step * lines }
   }
-}
-
-proof fn rises_to_center(share: Int, lines: Count, from: Int, burst: Int, moves: Int) {
-  require share >= 1, moves >= 0, 2 * from + burst <= share * lines + 1
-  decreases moves
-
-  claim to_share(share, lines, from - moves * lines, burst) <= to_share(share, lines, from, burst)
-
-  if moves > 0 {
-    rises_to_center(share, lines, from - lines, burst, moves - 1)
-    moved_once(share, lines, from - lines, burst)
-  }
-}
-
-proof fn falls_from_center(share: Int, lines: Count, from: Int, burst: Int, moves: Int) {
-  require share >= 1, moves >= 0, 2 * from + burst >= (share - 2) * lines + 1
-  decreases moves
-
-  claim to_share(share, lines, from + moves * lines, burst) <= to_share(share, lines, from, burst)
-
-  if moves > 0 {
-    falls_from_center(share, lines, from + lines, burst, moves - 1)
-    moved_once(share, lines, from, burst)
-  }
-}
-
-// Moving the burst on by one round is like moving the share's last symbol to its front.
-proof fn moved_once(share: Int, lines: Int, from: Int, burst: Int) {
-  require share >= 0
-  decreases share
-
-  claim to_share(share, lines, from + lines, burst)
-    == to_share(share, lines, from, burst)
-      + hit(-lines, from, burst)
-      - hit((share - 1) * lines, from, burst)
-
-  if share > 0 { moved_once(share - 1, lines, from, burst) }
 }
