@@ -109,3 +109,43 @@ pub proof fn turns_keep_order(lines: Count, line: Int, a: Int, b: Int, rounds: I
   claim if a + rounds * lines <= b { turns(lines, line, a) + rounds <= turns(lines, line, b) }
   claim if a + rounds * lines >= b { turns(lines, line, a) + rounds >= turns(lines, line, b) }
 }
+
+// The lines that are ahead are the first `short`, and what they're ahead by has a closed form.
+pub proof fn sum_of_short_lines(
+  count: Int,
+  lines: Count,
+  step: Count,
+  index: Int,
+  place: Int,
+  short: Int,
+) {
+  require 0 <= count <= lines, index >= 0, short >= 0
+  require short == lines or place - index <= short * step * lines
+  require short == 0 or place - index > (short - 1) * step * lines
+  decreases count
+
+  spec summed = min(count, short)
+  claim 2 * ahead(count, lines, step, index, place)
+    == if short == 0 {
+      0
+    } else {
+      2 * (dealt(lines, summed, place) - dealt(lines, summed, index)) - summed * (summed - 1) * step
+    }
+
+  if count > 0 {
+    line = count - 1
+    sum_of_short_lines(line, lines, step, index, place, short)
+    turns_keep_order(lines, line, index, place, line * step)
+    if line < short {
+      prove line * step * lines <= (short - 1) * step * lines
+      turns_so_far(lines, line, index / lines, index % lines)
+      turns_so_far(lines, line, place / lines, place % lines)
+    } else {
+      prove line * step * lines >= short * step * lines
+    }
+  }
+}
+
+spec fn dealt(lines: Count, count: Int, index: Int) -> Int {
+  index / lines * count + min(index % lines, count)
+}
