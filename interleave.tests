@@ -72,6 +72,10 @@ test "the longest bursts are met or refused without overflow" {
   expect shape_for(255, strength: 1, burst: no_limit) fails :over_delay_limit
 }
 
+test "a very long codeword is refused at once" {
+  expect design(Needs { codeword: 1 << 40, strength: 1, burst: 2, delay_limit: 10 }) fails
+}
+
 fn family(shape: Shape) -> Int {
   match shape {
     :rectangular(_) => 0
