@@ -3,6 +3,7 @@
 
 pub module
 
+import cost
 import ./layout
 import ./mark
 import ./meaning
@@ -30,11 +31,12 @@ pub type BadMark = receiver.BadMark
 pub type Plan = plan.Plan
 pub type Symbol = symbol.Symbol
 
-pub type Refusal = no_strength | over_delay_limit
+pub type Refusal = codeword_too_long | no_strength | over_delay_limit
 
 Refusal is Shown {
   fn text(self) -> Text {
     match self {
+      :codeword_too_long => "a layout for codewords of over 65,536 symbols has to be made by hand"
       :no_strength => "a code that mends nothing can't survive a burst, whatever the layout"
       :over_delay_limit => "no layout spreads such a burst thinly enough within the delay limit"
     }
@@ -46,27 +48,30 @@ Refusal is Shown {
 pub fn design(needs: Needs) -> Layout fails Refusal {
   claim never panics
   claim terminates
+  claim (fails :codeword_too_long) == meaning.is_too_long(needs)
+  claim if meaning.is_too_long(needs) { cost.steps() == 0 }
   claim if succeeds {
     result.codeword == needs.codeword and meaning.qualifies(needs, result.shape)
   }
 
   claim every rival: Shape {
-    if meaning.qualifies(needs, rival) {
+    if meaning.is_candidate(needs, rival) {
       succeeds and result.delay <= meaning.delay(needs.codeword, rival)
     }
   }
 
   claim every rival: Shape {
-    if meaning.qualifies(needs, rival) { succeeds and meaning.comes_first(result, rival) }
+    if meaning.is_candidate(needs, rival) { succeeds and meaning.comes_first(result, rival) }
   }
 
   // A code that needs no help gets no delay and no buffer.
-  claim if min(needs.burst, needs.codeword) <= needs.strength {
+  claim if not meaning.is_too_long(needs) and min(needs.burst, needs.codeword) <= needs.strength {
     succeeds and result.shape == :rectangular(1)
   }
 
   // Every other refusal is :over_delay_limit.
-  claim (fails :no_strength) == (needs.strength == 0 and needs.burst > 0)
+  claim (fails :no_strength)
+    == (not meaning.is_too_long(needs) and needs.strength == 0 and needs.burst > 0)
 
   prove every rival: Shape {
     if needs.strength == 0 and needs.burst > 0 { not meaning.qualifies(needs, rival) }
@@ -80,19 +85,26 @@ pub fn design(needs: Needs) -> Layout fails Refusal {
 
 // Returns the best rectangular, helical and staggered layouts, in that order. A family is left out
 // if none of its layouts meets the needs.
-pub fn compare(needs: Needs) -> List<Layout> {
+pub fn compare(needs: Needs) -> List<Layout> fails Refusal {
   claim never panics
   claim terminates
-  claim every found in result { meaning.is_sound(found, needs) }
-  claim every later in 0..result.size {
-    every earlier in 0..later {
-      meaning.family(result[earlier].shape) < meaning.family(result[later].shape)
+  claim if meaning.is_too_long(needs) { fails :codeword_too_long } else { succeeds }
+  claim if meaning.is_too_long(needs) { cost.steps() == 0 }
+  claim if succeeds {
+    every found in result { meaning.is_sound(found, needs) }
+  }
+
+  claim if succeeds {
+    every later in 0..result.size {
+      every earlier in 0..later {
+        meaning.family(result[earlier].shape) < meaning.family(result[later].shape)
+      }
     }
   }
 
   claim every rival: Shape {
-    if meaning.qualifies(needs, rival) {
-      any found in result {
+    if meaning.is_candidate(needs, rival) {
+      succeeds and any found in result {
         meaning.family(found.shape) == meaning.family(rival) and meaning.comes_first(found, rival)
       }
     }

@@ -72,8 +72,22 @@ test "the longest bursts are met or refused without overflow" {
   expect shape_for(255, strength: 1, burst: no_limit) fails :over_delay_limit
 }
 
-test "a very long codeword is refused at once" {
-  expect design(Needs { codeword: 1 << 40, strength: 1, burst: 2, delay_limit: 10 }) fails
+test "a very long codeword is refused at once, whatever the other needs are" {
+  needs = each(
+    Needs { codeword: 1 << 40, strength: 1, burst: 2, delay_limit: 10 },
+    Needs { codeword: 65_537, strength: 0, burst: 1, delay_limit: 10 },
+    Needs { codeword: 65_537, strength: 5, burst: 5, delay_limit: 0 },
+  )
+
+  expect design(needs) fails :codeword_too_long
+  expect compare(needs) fails :codeword_too_long
+}
+
+test "the longest codeword that's allowed is judged by its other needs" {
+  needs = Needs { codeword: 65_536, strength: 1, burst: 2, delay_limit: 10 }
+  expect design(needs) fails :over_delay_limit
+  expect compare(needs) == []
+  expect design(Needs { ..needs, strength: 5, burst: 5, delay_limit: 0 }).shape == :rectangular(1)
 }
 
 fn family(shape: Shape) -> Int {

@@ -83,6 +83,13 @@ pub spec fn qualifies(needs: Needs, shape: Shape) -> Bool {
     and survives(needs.codeword, shape, needs.burst, needs.strength)
 }
 
+pub spec fn is_too_long(needs: Needs) -> Bool { needs.codeword > 65_536 }
+
+// Whether `design` and `compare` have to consider a shape.
+pub spec fn is_candidate(needs: Needs, shape: Shape) -> Bool {
+  not is_too_long(needs) and qualifies(needs, shape)
+}
+
 // The families are numbered in the order that `compare` lists them.
 pub spec fn family(shape: Shape) -> Int {
   match shape {
