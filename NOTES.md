@@ -6,7 +6,7 @@ None.
 ## Rules that must always hold
 1. Every symbol I send comes back once, in order and with its doubt flag, even across a layout change.
 2. No burst within the length that I stated damages more symbols of one codeword than my code can mend, wherever it lands and whichever line the codeword starts on, even on a layout change.
-3. I get the qualifying layout with the least delay, uneven lines included, and I'm refused only if none is within my delay limit.
+3. For codewords of up to 65,536, I get the qualifying layout with the least delay, uneven lines included, and I'm refused only if none is within my delay limit.
 4. A symbol comes back after exactly the delay that its layout states.
 5. Once a sender or a receiver is made, it takes no more memory.
 6. A call that's refused changes nothing.
@@ -14,6 +14,7 @@ None.
 ## Other rules
 - The delay limit covers both ends: it's the time from entering the sender to leaving the receiver, counted in symbols.
 - The caller carries each mark, by its own framing or control channel. A mark among the symbols could be destroyed by a burst, or be imitated by data.
+- A codeword's length is judged before any other need, so one that's too long is refused as such even if the code mends nothing, or needs no spreading.
 - If layouts tie for the least delay, rectangular is chosen before helical, and helical before staggered. Among staggered ones, the one with the fewest lines is chosen.
 - If the code can mend the burst with no spreading, the choice is `:rectangular(1)`, which has no delay and no buffer.
 - Filler is a zero byte that isn't in doubt. Damage to it is ignored.

@@ -31,6 +31,9 @@ pub type BadMark = receiver.BadMark
 pub type Plan = plan.Plan
 pub type Symbol = symbol.Symbol
 
+// The search takes time in proportion to the codeword's length, or a little more.
+const longest_codeword = 65_536
+
 pub type Refusal = codeword_too_long | no_strength | over_delay_limit
 
 Refusal is Shown {
@@ -79,12 +82,13 @@ pub fn design(needs: Needs) -> Layout fails Refusal {
     gaps.some_damage(needs.codeword, rival, needs.burst)
   }
 
+  candidates = compare(needs)
   if needs.strength == 0 and needs.burst > 0 { fail :no_strength }
-  compare(needs).min_by(candidate => candidate.delay) else fail :over_delay_limit
+  candidates.min_by(candidate => candidate.delay) else fail :over_delay_limit
 }
 
 // Returns the best rectangular, helical and staggered layouts, in that order. A family is left out
-// if none of its layouts meets the needs.
+// if none of its layouts meets the needs. It only fails if the codeword is too long.
 pub fn compare(needs: Needs) -> List<Layout> fails Refusal {
   claim never panics
   claim terminates
@@ -109,6 +113,8 @@ pub fn compare(needs: Needs) -> List<Layout> fails Refusal {
       }
     }
   }
+
+  if needs.codeword > longest_codeword { fail :codeword_too_long }
 
   var candidates = List<Layout>()
   if search.best_rectangular(needs) is some(found) { candidates.push(found) }

@@ -58,8 +58,8 @@ fn rate(symbols: Int, time: Duration) -> Text {
 
 fn main() {
   time_design(255, 16, 4000)
-  time_design(64_800, 12, 1000)
-  time_design(1 << 20, 1000, 1 << 30)
+  time_design(64_800, 1000, 100_000)
+  time_design(65_536, 1, 158_503)
 
   for layout in [
     Layout(204, :staggered(12, 17)),
