@@ -69,6 +69,23 @@ test "a finished sender takes nothing more, and an open one has nothing to drain
   expect sender.finish() fails :finished
 }
 
+// The second chunk is the longest that's run as one piece, and comes just after the delay lines
+// have crept as far as they may.
+test "a long chunk at the buffer's end doesn't run off it" {
+  layout = Layout(48, :helical(5))
+  var sender = Sender(layout), receiver = Receiver(layout), wire = Symbols {}, received = Symbols {}
+  message = model.noise(16_753)
+  for chunk in [15_601, 1151, 1] {
+    piece = send(edit sender, message.part(wire.size(), wire.size() + chunk))
+    received.extend(receive(edit receiver, piece, chunk))
+    wire.extend(piece)
+  }
+
+  sender.finish()
+  received.extend(receive(edit receiver, drain(edit sender, 64), 64))
+  expect received == message
+}
+
 // A dot stands for filler.
 fn letters(text: Str) -> Symbols {
   bytes = text.bytes.map(letter => if letter == '.' { u8(0) } else { letter })
