@@ -38,7 +38,7 @@ spec fn Blocks.is_its_table(self, table: [u8]) -> Bool {
 }
 
 spec fn Blocks.is_its_ring(self, ring: [u8]) -> Bool {
-  every cell in 0..2 * @block_size {
+  2 * @block_size * cell_size <= ring.size and every cell in 0..2 * @block_size {
     age = if cell < @store_at { @store_at - cell } else { @store_at - cell + 2 * @block_size }
     grid.holds_symbol(ring, cell, symbol_at(@taken, @taken.size - age))
   }
@@ -61,6 +61,7 @@ pub fn Blocks.new(layout: Layout, depth: Count, end: End, edit buffer: [u8]) -> 
   proved require buffer_size(layout, depth) <= buffer.size
   proved require every at in 0..buffer_size(layout, depth) { buffer[at] == 0 }
 
+  claim never panics
   claim result.is_kept_in(buffer) and result.taken.is_empty()
   claim result.order == Turn.of(layout.codeword, depth, end)
 
@@ -97,6 +98,7 @@ pub fn Blocks.run(edit self, edit buffer: [u8], edit bytes: [u8], edit flags: [B
   require flags.size == bytes.size
   proved require @is_kept_in(buffer)
 
+  claim never panics
   claim @is_kept_in(buffer) and @order == old @order
   claim @taken == old @taken + symbols(old bytes, old flags)
   claim @gave(old @taken.size, bytes, flags)
@@ -128,6 +130,7 @@ fn Blocks.run_piece(edit self, table: [u8], edit ring: [u8], edit bytes: [u8], e
   proved require flags.size == bytes.size, @is_its_table(table), @is_its_ring(ring)
   proved require bytes.size <= @block_size - max(@store_at % @block_size, @load_at % @block_size)
 
+  claim never panics
   claim @is_its_ring(ring) and @order == old @order
   claim @taken == old @taken + symbols(old bytes, old flags)
   claim @gave(old @taken.size, bytes, flags)

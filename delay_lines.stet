@@ -8,6 +8,7 @@
 
 import ./grid
 import ./layout { Count, End, Layout }
+import ./proofs/lags
 import ./proofs/queues { Queue }
 import ./proved
 import ./symbol { Symbol, symbols }
@@ -39,7 +40,9 @@ pub type DelayLines {
 // Whether a buffer has the tables, and each symbol that has gone in and not come out.
 pub spec fn DelayLines.is_kept_in(self, buffer: [u8]) -> Bool {
   cells_at = 32 * @width
-  cells_at <= buffer.size and @is_wired_by(buffer[..cells_at]) and @is_held_in(buffer[cells_at..])
+  @fits(buffer.size - cells_at)
+    and @is_wired_by(buffer[..cells_at])
+    and @is_held_in(buffer[cells_at..])
 }
 
 spec fn DelayLines.is_wired_by(self, tables: [u8]) -> Bool {
@@ -49,6 +52,12 @@ spec fn DelayLines.is_wired_by(self, tables: [u8]) -> Bool {
 
 spec fn DelayLines.is_held_in(self, cells: [u8]) -> Bool {
   queues.hold(@lines, cells, @taken, @position, @position)
+}
+
+// Whether the queues are within `room` bytes, however far they've crept, and would be after a piece
+// that began at the last moment.
+spec fn DelayLines.fits(self, room: Int) -> Bool {
+  (@queued + max(@position / @width, creep_rows(@queued) + spare_rows)) * grid.cell_size <= room
 }
 
 // `period` is the number of symbols after which the layout's waits repeat.
@@ -70,18 +79,20 @@ fn creep_rows(queued: Int) -> Int { queued / 4 }
 pub fn DelayLines.new(layout: Layout, period: Count, end: End, edit buffer: [u8]) -> DelayLines {
   proved require (layout.shape is :helical(_) and period == layout.codeword)
     or (layout.shape is :staggered(count, _) and period == count)
+  proved require buffer_size(layout, period) <= buffer.size
 
+  claim never panics
   claim result.is_kept_in(buffer) and result.taken.is_empty()
   claim queues.carry(result.lines, result.lines.size, layout, end)
 
   width = width_for(period)
   table_size = grid.table_size(width)
+  proof lags.come_to_half_the_delay(layout, end, width)
   var queued = 0
   spec var lines = List<Queue>()
   for column in 0..width {
-    invariant lines.size == column
-      and queued >= 0
-      and (column == 0 or 2 * table_size <= buffer.size)
+    invariant lines.size == column and queued >= 0
+    invariant queued == lags.total(layout, end, width, column) + column * spare_rows
     invariant queues.carry(lines, width, layout, end) and queues.are_in_order(lines, width, queued)
     invariant if column > 0 {
       queues.are_listed(lines, width, buffer[..table_size], buffer[table_size..2 * table_size])
@@ -96,6 +107,7 @@ pub fn DelayLines.new(layout: Layout, period: Count, end: End, edit buffer: [u8]
     lag = leaves / width - enters / width
     spec queue = Queue { into: enters % width, out_of: leaves % width, lag, back: queued }
     proof proved.is_in_time(layout, column)
+    proof lags.never_fall(layout, end, width, column + 1, width)
     prove every earlier, other in lines {
       other.into != queue.into and other.out_of != queue.out_of
     } by {
@@ -117,6 +129,7 @@ pub fn DelayLines.run(edit self, edit buffer: [u8], edit bytes: [u8], edit flags
   require flags.size == bytes.size
   proved require @is_kept_in(buffer)
 
+  claim never panics
   claim @is_kept_in(buffer) and @lines == old @lines
   claim @taken == old @taken + symbols(old bytes, old flags)
   claim queues.gave(@lines, @taken, old @taken.size, bytes, flags)
@@ -153,7 +166,10 @@ fn DelayLines.run_piece(
 ) {
   proved require flags.size == bytes.size, bytes.size < spare_rows * @width - @width
   proved require @is_wired_by(tables), @is_held_in(cells)
+  proved require (@queued + (@position + bytes.size) / @width) * grid.cell_size <= cells.size
 
+  claim never panics
+  claim @position == old @position + bytes.size and @width == old @width
   claim @is_held_in(cells) and @lines == old @lines and @queued == old @queued
   claim @taken == old @taken + symbols(old bytes, old flags)
   claim queues.gave(@lines, @taken, old @taken.size, bytes, flags)
@@ -162,6 +178,15 @@ fn DelayLines.run_piece(
   spec backs = tables[tables.size / 2..]
   proof queues.cover_columns(@lines, @queued, fronts, backs)
   proof queues.piece_is_apart(@lines, @queued, fronts, backs, @position, @position + bytes.size)
+  proof queues.piece_fits(
+    @lines,
+    @queued,
+    fronts,
+    backs,
+    @position,
+    @position + bytes.size,
+    cells.size,
+  )
   grid.scatter(edit cells, tables[..tables.size / 2], @position, bytes, flags)
   proof queues.piece_is_stored(
     @lines,
@@ -185,8 +210,10 @@ fn DelayLines.run_piece(
 }
 
 fn DelayLines.move_back(edit self, edit cells: [u8]) {
-  proved require queues.are_in_order(@lines, @width, @queued), @is_held_in(cells)
+  proved require queues.are_in_order(@lines, @width, @queued), @is_held_in(cells), @fits(cells.size)
 
+  claim never panics
+  claim @position < @width and @width == old @width
   claim @is_held_in(cells)
     and @lines == old @lines
     and @taken == old @taken

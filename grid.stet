@@ -111,6 +111,11 @@ pub spec fn cells_are_apart(table: [u8], from: Int, to: Int) -> Bool {
   }
 }
 
+// Whether each of the positions from..to has a cell that's within `size` bytes.
+pub spec fn cells_fit(table: [u8], from: Int, to: Int, size: Int) -> Bool {
+  is_table(table) and every at in from..to { 0 <= offset_for(table, at) <= size - cell_size }
+}
+
 // Whether each byte is as it was, unless it's in the cell for one of the positions from..to.
 pub spec fn only_cells_changed(cells: [u8], before: [u8], table: [u8], from: Int, to: Int) -> Bool {
   cells.size == before.size and every i in 0..cells.size {
@@ -159,8 +164,10 @@ pub simd fn store_in_order(edit cells: [u8], bytes: [u8], flags: [Bool]) {
 // Stores a piece of the stream, whose first symbol is at position `from` in the grid.
 pub fn scatter(edit cells: [u8], table: [u8], from: Size, bytes: [u8], flags: [Bool]) {
   require flags.size == bytes.size, has_rows_for(cells, table, from + bytes.size)
+  proved require cells_fit(table, from, from + bytes.size, cells.size)
 
-  spec is_sound = is_table(table) and cells_are_apart(table, from, from + bytes.size)
+  spec is_sound = cells_are_apart(table, from, from + bytes.size)
+  claim never panics
   claim if is_sound {
     holds_piece(cells, table, from, bytes, flags, bytes.size)
       and only_cells_changed(cells, old cells, table, from, from + bytes.size)
@@ -178,6 +185,7 @@ pub fn scatter(edit cells: [u8], table: [u8], from: Size, bytes: [u8], flags: [B
         part_is_apart(table, from + start, band_rows, row_at, entries)
       }
 
+      proof part_fits(table, from + start, band_rows, row_at, entries, cells.size)
       scatter_band(edit cells[row_at..], entries, bytes[start..end], flags[start..end])
       proof if is_sound {
         band_is_held(
@@ -193,6 +201,7 @@ pub fn scatter(edit cells: [u8], table: [u8], from: Size, bytes: [u8], flags: [B
       }
     } else {
       proof if is_sound { part_is_apart(table, from + start, 1, row_at, entries) }
+      proof part_fits(table, from + start, 1, row_at, entries, cells.size)
       scatter_row(edit cells[row_at..], entries, bytes[start..end], flags[start..end])
       proof if is_sound {
         part_changed(cells, before, table, from + start, 1, row_at, entries)
@@ -208,21 +217,20 @@ pub fn scatter(edit cells: [u8], table: [u8], from: Size, bytes: [u8], flags: [B
 // Loads a piece of the stream, whose first symbol is at position `from` in the grid.
 pub fn gather(cells: [u8], table: [u8], from: Size, edit bytes: [u8], edit flags: [Bool]) {
   require flags.size == bytes.size, has_rows_for(cells, table, from + bytes.size)
+  proved require cells_fit(table, from, from + bytes.size, cells.size)
 
-  claim if is_table(table) { gives_piece(cells, table, from, bytes, flags, bytes.size) }
+  claim never panics
+  claim gives_piece(cells, table, from, bytes, flags, bytes.size)
 
   each_part(table, from, bytes.size, (done, start, end, row_at, entries) => {
-    invariant if is_table(table) {
-      gives_piece(cells, table, from, bytes, flags, min(done, bytes.size))
-    }
+    invariant gives_piece(cells, table, from, bytes, flags, min(done, bytes.size))
 
-    prove if is_table(table) {
-      names_part(table, from + start, end - start, row_at, entries)
-    }
-
+    prove names_part(table, from + start, end - start, row_at, entries)
     if end - start > entries.size / entry_size {
+      proof part_fits(table, from + start, band_rows, row_at, entries, cells.size)
       gather_band(cells[row_at..], entries, edit bytes[start..end], edit flags[start..end])
     } else {
+      proof part_fits(table, from + start, 1, row_at, entries, cells.size)
       gather_row(cells[row_at..], entries, edit bytes[start..end], edit flags[start..end])
     }
   })
@@ -253,7 +261,9 @@ inline fn each_part(table: [u8], from: Size, count: Size, visit: fn(Int, Int, In
 
 fn scatter_row(edit cells: [u8], entries: [u8], bytes: [u8], flags: [Bool]) {
   require flags.size == bytes.size, entries.size == bytes.size * entry_size, cells.size >= cell_size
+  proved require runs_fit(entries, cell_size, cells.size)
 
+  claim never panics
   claim only_runs_changed(cells, old cells, entries, cell_size)
   claim if runs_are_apart(entries, cell_size) {
     every at in 0..bytes.size { holds(cells, named(entries, at), bytes[at], flags[at]) }
@@ -266,7 +276,9 @@ fn scatter_row(edit cells: [u8], entries: [u8], bytes: [u8], flags: [Bool]) {
 
 fn gather_row(cells: [u8], entries: [u8], edit bytes: [u8], edit flags: [Bool]) {
   require flags.size == bytes.size, entries.size == bytes.size * entry_size, cells.size >= cell_size
+  proved require runs_fit(entries, cell_size, cells.size)
 
+  claim never panics
   claim every at in 0..bytes.size { gives(cells, named(entries, at), bytes[at], flags[at]) }
 
   for column in 0..bytes.size {
@@ -282,7 +294,9 @@ type Tile = [TileRow; band_rows]
 simd fn scatter_band(edit cells: [u8], entries: [u8], bytes: [u8], flags: [Bool]) {
   require flags.size == bytes.size, bytes.size >= band_rows * tile_width
   require entries.size == bytes.size / band_rows * entry_size, cells.size >= run_size
+  proved require runs_fit(entries, run_size, cells.size)
 
+  claim never panics
   claim only_runs_changed(cells, old cells, entries, run_size)
   claim if runs_are_apart(entries, run_size) {
     every done in 0..bytes.size / band_rows { holds_column(cells, entries, bytes, flags, done) }
@@ -342,7 +356,9 @@ inline fn store_run(edit cells: [u8], at: Size, row: TileRow, first: Size) {
 simd fn gather_band(cells: [u8], entries: [u8], edit bytes: [u8], edit flags: [Bool]) {
   require flags.size == bytes.size, bytes.size >= band_rows * tile_width
   require entries.size == bytes.size / band_rows * entry_size, cells.size >= run_size
+  proved require runs_fit(entries, run_size, cells.size)
 
+  claim never panics
   claim every row in 0..band_rows {
     gives_row(cells, entries, bytes, flags, row, bytes.size / band_rows)
   }

@@ -62,6 +62,7 @@ pub fn buffer_size(layout: Layout) -> Int {
 
 // The buffer is made large enough for each of the later layouts too.
 pub fn Shuffler.new(layout: Layout, later: [Layout], end: End) -> Shuffler {
+  claim never panics
   claim is_room_for_largest(result.room(), layout, later)
   claim result.layout == layout and result.end == end and result.taken.is_empty()
 
@@ -79,6 +80,7 @@ pub fn Shuffler.has_room_for(self, layout: Layout) -> Bool { buffer_size(layout)
 pub fn Shuffler.restart(edit self, layout: Layout) {
   require @has_room_for(layout)
 
+  claim never panics
   claim @layout == layout and @end == old @end and @taken.is_empty()
 
   @buffer[..buffer_size(layout)].fill(0)
@@ -91,6 +93,7 @@ fn route_for(layout: Layout, end: End, edit buffer: [u8]) -> Route {
   proved require buffer_size(layout) <= buffer.size
   proved require every at in 0..buffer_size(layout) { buffer[at] == 0 }
 
+  claim never panics
   claim runs(result, layout, end, buffer, [])
 
   if layout.delay == 0 { return :straight }
@@ -107,6 +110,7 @@ pub fn Shuffler.run(edit self, edit bytes: [u8], edit flags: [Bool]) {
   require flags.size == bytes.size
 
   spec from = old @taken.size
+  claim never panics
   claim @layout == old @layout and @end == old @end
   claim @taken == old @taken + symbols(old bytes, old flags)
   claim every index in 0..@taken.size {

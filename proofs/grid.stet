@@ -103,6 +103,11 @@ spec fn runs_are_apart(entries: [u8], size: Int) -> Bool {
   }
 }
 
+// Whether all of the runs of `size` bytes that begin at the entries are within `room`.
+spec fn runs_fit(entries: [u8], size: Int, room: Int) -> Bool {
+  every column in 0..entries.size / entry_size { named(entries, column) + size <= room }
+}
+
 spec fn only_runs_changed(cells: [u8], before: [u8], entries: [u8], size: Int) -> Bool {
   cells.size == before.size and every i in 0..cells.size {
     cells[i] == before[i]
@@ -126,6 +131,21 @@ proof fn cell_of_part(
   claim 0 <= row * width + column < rows * width
   claim offset_for(table, from + row * width + column)
     == row_at + named(entries, column) + row * cell_size
+}
+
+proof fn part_fits(table: [u8], from: Int, rows: Int, row_at: Int, entries: [u8], room: Int) {
+  require rows >= 1, names_part(table, from, rows * (entries.size / entry_size), row_at, entries)
+  require cells_fit(table, from, from + rows * (entries.size / entry_size), room)
+
+  claim runs_fit(entries, rows * cell_size, room - row_at) and row_at + rows * cell_size <= room
+
+  prove every column in 0..entries.size / entry_size {
+    named(entries, column) + rows * cell_size <= room - row_at
+  } by {
+    cell_of_part(table, from, rows, row_at, entries, rows - 1, column)
+  }
+
+  prove named(entries, 0) >= 0
 }
 
 proof fn part_is_apart(table: [u8], from: Int, rows: Int, row_at: Int, entries: [u8]) {

@@ -172,6 +172,32 @@ pub proof fn piece_is_apart(
   }
 }
 
+// The cells that a piece uses are within the queues, which have crept on by a cell for each row.
+pub proof fn piece_fits(
+  queues: [Queue],
+  queued: Int,
+  fronts: [u8],
+  backs: [u8],
+  from: Int,
+  to: Int,
+  room: Int,
+) {
+  require are_wired(queues, queued, fronts, backs), 0 <= from <= to
+  require (queued + to / queues.size) * cell_size <= room
+
+  claim grid.cells_fit(fronts, from, to, room) and grid.cells_fit(backs, from, to, room)
+
+  cover_columns(queues, queued, fronts, backs)
+  prove every at in from..to {
+    0 <= offset_for(fronts, at) <= room - cell_size
+      and 0 <= offset_for(backs, at) <= room - cell_size
+  } by {
+    prove at / queues.size <= to / queues.size
+    prove any queue in queues { queue.into == at % queues.size }
+    prove any queue in queues { queue.out_of == at % queues.size }
+  }
+}
+
 proof fn row_is_before(width: Int, position: Int, row: Int, column: Int) {
   require 0 <= column < width, position >= 0
 
@@ -320,7 +346,7 @@ pub spec fn carry(queues: [Queue], width: Int, running: Layout, end: End) -> Boo
 }
 
 // A symbol is sent late by a multiple of its position in the layout's period.
-proof fn place_by_period(running: Layout, index: Int) {
+pub proof fn place_by_period(running: Layout, index: Int) {
   require index >= 0
 
   claim match running.shape {
