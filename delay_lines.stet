@@ -23,6 +23,9 @@ const piece_rows = 16
 // a piece that starts partway along a row reaches into one more.
 const spare_rows = piece_rows + grid.band_rows + 1
 
+// A very wide grid is moved back early, so that its position still fits a Size after a piece.
+const latest_move = 1 << 55
+
 pub type DelayLines {
   width: Count,
   // How many cells the queues take up.
@@ -143,7 +146,9 @@ pub fn DelayLines.run(edit self, edit buffer: [u8], edit bytes: [u8], edit flags
     invariant queues.gave(@lines, @taken, old @taken.size, bytes[..done], flags[..done])
     invariant bytes[done..] == (old bytes)[done..] and flags[done..] == (old flags)[done..]
 
-    if @position / @width >= creep_rows(@queued) { @move_back(edit buffer[cells_at..]) }
+    if @position / @width >= creep_rows(@queued) or @position >= latest_move {
+      @move_back(edit buffer[cells_at..])
+    }
 
     is_last = bytes.size - done < (piece_rows + grid.band_rows) * @width
     end = if is_last { bytes.size } else { done + piece_rows * @width }
@@ -167,6 +172,7 @@ fn DelayLines.run_piece(
   proved require flags.size == bytes.size, bytes.size < spare_rows * @width - @width
   proved require @is_wired_by(tables), @is_held_in(cells)
   proved require (@queued + (@position + bytes.size) / @width) * grid.cell_size <= cells.size
+  proved require @position + bytes.size <= 1 << 56
 
   claim never panics
   claim @position == old @position + bytes.size and @width == old @width
