@@ -4,12 +4,13 @@
 None.
 
 ## Rules that must always hold
-1. Every symbol I send comes back once, in order and with its doubt flag, even across a layout change.
+1. Whatever the sizes of my chunks, every symbol I send comes back once, in order and with its doubt flag, even across a layout change.
 2. No burst within the length that I stated damages more symbols of one codeword than my code can mend, wherever it lands and whichever line the codeword starts on, even on a layout change.
 3. For codewords of up to 65,536, I get the qualifying layout with the least delay, uneven lines included, and I'm refused only if none is within my delay limit.
 4. A symbol comes back after exactly the delay that its layout states.
 5. Once a sender or a receiver is made, it takes no more memory.
 6. A call that's refused changes nothing.
+7. A sender or a receiver that's used as README.md says never panics.
 
 ## Other rules
 - The delay limit covers both ends: it's the time from entering the sender to leaving the receiver, counted in symbols.
@@ -21,4 +22,4 @@ None.
 - A stream may be finished partway through a codeword, but a layout can only be changed between codewords. The next layout may be for codewords of another length.
 - A finished sender can't be used again. To push out what's held and then carry on, change to the same layout.
 - A mark that's repeated, out of order, already passed, or not at the end of a codeword is refused.
-- A stream can run for 2^63 places on the wire, which is over 90 years at the package's top speed. An end panics if it would pass that.
+- A stream can run for 2^63 places on the wire, which is over 90 years at the package's top speed. An end panics if it would pass that, or 2^56 marks.

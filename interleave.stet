@@ -126,6 +126,8 @@ pub fn compare(needs: Needs) -> List<Layout> fails Refusal {
 // Returns how many bytes a sender or a receiver allocates for a layout. It can later change to
 // any layout that needs no more.
 pub fn buffer_size(running: Layout) -> Int {
+  claim never panics
+
   // The ends' claims about their room are in these terms.
   claim result == shuffler.buffer_size(running)
 

@@ -12,3 +12,12 @@ pub data Mark {
   at: WirePosition,
   next: Layout,
 }
+
+// These two are the only places where an end can panic, which is when a count runs out.
+pub fn further(position: WirePosition, places: Size) -> WirePosition {
+  position.checked_add(places) else panic("a stream has run for 2^63 places")
+}
+
+pub fn next_number(number: Size) -> Size {
+  Size.of(number + 1) else panic("a stream has had 2^56 marks")
+}

@@ -1,7 +1,7 @@
 // The end that puts symbols back in order.
 
 import ./layout { Layout }
-import ./mark { Mark, WirePosition }
+import ./mark { Mark, WirePosition, further, next_number }
 import ./meaning
 import ./plan { Plan }
 import ./proved
@@ -81,6 +81,8 @@ pub spec fn Receiver.objection_to(self, mark: Mark) -> BadMark? {
 
 // Allocates the one buffer, with room for the first layout and for each of the later ones.
 pub fn Receiver.new(layout: Layout, later: [Layout] = []) -> Receiver {
+  claim never panics
+  claim terminates
   claim shuffler.is_room_for_largest(result.room(), layout, later)
   claim result.plan == Plan { first: layout } and result.position == 0
 
@@ -95,6 +97,8 @@ pub fn Receiver.layout(self) -> Layout { @shuffler.layout }
 // Has the receiver change layouts when the wire reaches the mark. It has to be given each mark in
 // turn, once it has reached the one before, and before it goes past this one.
 pub fn Receiver.follow(edit self, mark: Mark) fails BadMark {
+  claim never panics except [next_number]
+  claim terminates
   claim never allocates
   claim succeeds == ((old self).objection_to(mark) is none)
   claim if fails reason {
@@ -115,7 +119,7 @@ pub fn Receiver.follow(edit self, mark: Mark) fails BadMark {
   @plan = proof_only(@plan.then(mark))
   if mark.at == @position {
     @shuffler.restart(mark.next)
-    @marks_passed += 1
+    @marks_passed = next_number(@marks_passed)
     @start = @position
   } else {
     @ahead = mark
@@ -127,6 +131,8 @@ pub fn Receiver.follow(edit self, mark: Mark) fails BadMark {
 pub fn Receiver.receive(edit self, edit bytes: [u8], edit flags: [Bool]) -> Size {
   require flags.size == bytes.size
 
+  claim never panics except [further, next_number]
+  claim terminates
   claim never allocates
   claim result <= bytes.size and @position == old @position + bytes.size
   claim @wire == old @wire + symbols(old bytes, old flags)
@@ -162,17 +168,18 @@ fn Receiver.pass(edit self, edit bytes: [u8], edit flags: [Bool]) -> Size {
   proved require flags.size == bytes.size
   proved require if @ahead is some(mark) { @position + bytes.size <= mark.at }
 
+  claim never panics except [further, next_number]
   claim result <= bytes.size and @plan == old @plan and @room() == (old self).room()
   claim @wire == old @wire + symbols(old bytes, old flags)
   claim @message == old @message + symbols(bytes[result..], flags[result..])
 
   // For as long as its delay, a new layout has only filler to give.
-  filler = (@start + @layout().delay - @position).clamp(0, bytes.size)
+  filler = (@layout().delay - (@position - @start)).clamp(0, bytes.size)
   spec running = @running()
   @wire = proof_only(@wire + symbols(bytes, flags))
   @shuffler.run(edit bytes, edit flags)
   @message = proof_only(@message + symbols(bytes[filler..], flags[filler..]))
-  @position += bytes.size
+  @position = further(@position, bytes.size)
   prove @message.size == running.before() + max(0, @position - @start - @shuffler.layout.delay)
   prove every index in old @message.size..@message.size {
     @wire.get(@plan.place(index)) == @message[index]
@@ -184,7 +191,7 @@ fn Receiver.pass(edit self, edit bytes: [u8], edit flags: [Bool]) -> Size {
   if @ahead is some(mark) and mark.at == @position {
     @shuffler.restart(mark.next)
     @ahead = none
-    @marks_passed += 1
+    @marks_passed = next_number(@marks_passed)
     @start = @position
   }
 

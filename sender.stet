@@ -1,7 +1,7 @@
 // The end that puts symbols in their places on the wire.
 
 import ./layout { Layout }
-import ./mark { Mark, WirePosition }
+import ./mark { Mark, WirePosition, further, next_number }
 import ./meaning
 import ./plan { Plan }
 import ./proved
@@ -99,6 +99,8 @@ pub spec fn Sender.objection_to(self, next: Layout) -> SendError? {
 
 // Allocates the one buffer, with room for the first layout and for each of the later ones.
 pub fn Sender.new(layout: Layout, later: [Layout] = []) -> Sender {
+  claim never panics
+  claim terminates
   claim shuffler.is_room_for_largest(result.room(), layout, later)
   claim result.plan == Plan { first: layout } and result.message.is_empty() and result.position == 0
   claim result.closure() is none
@@ -113,6 +115,8 @@ pub fn Sender.layout(self) -> Layout { @shuffler.layout }
 pub fn Sender.send(edit self, edit bytes: [u8], edit flags: [Bool]) fails SendError {
   require flags.size == bytes.size
 
+  claim never panics except [further]
+  claim terminates
   claim never allocates
   claim succeeds == ((old self).closure() is none)
   claim if fails reason { reason == (old self).closure() }
@@ -134,6 +138,8 @@ pub fn Sender.send(edit self, edit bytes: [u8], edit flags: [Bool]) fails SendEr
 // starts once `drain` has given all that's owed, so no codeword is split between the two. Changing
 // to the same layout pushes out what's held, as before a pause.
 pub fn Sender.change(edit self, next: Layout) -> Mark fails SendError {
+  claim never panics except [further, next_number]
+  claim terminates
   claim never allocates
   claim succeeds == ((old self).objection_to(next) is none)
   claim if fails reason {
@@ -161,9 +167,9 @@ pub fn Sender.change(edit self, next: Layout) -> Mark fails SendError {
   if (@position - @start) % @layout().codeword != 0 { fail :mid_codeword }
   if not @shuffler.has_room_for(next) { fail :no_room }
 
-  mark = Mark { number: @marks_made, at: @position + @layout().delay, next }
+  mark = Mark { number: @marks_made, at: further(@position, @layout().delay), next }
   @plan = proof_only(@plan.then(mark))
-  @marks_made += 1
+  @marks_made = next_number(@marks_made)
   @phase = :changing(mark)
   @change_if_due()
   mark
@@ -171,13 +177,14 @@ pub fn Sender.change(edit self, next: Layout) -> Mark fails SendError {
 
 // Ends the stream, even partway through a codeword. `drain` then gives the rest of the wire.
 pub fn Sender.finish(edit self) fails SendError {
+  claim never panics except [further]
   claim never allocates
   claim succeeds == ((old self).closure() is none)
   claim if fails reason { reason == (old self).closure() and identical(self, old self) }
   claim if succeeds { @closure() == :finished and @owed() == @layout().delay }
 
   @check_open()
-  @phase = :finishing(@position + @layout().delay)
+  @phase = :finishing(further(@position, @layout().delay))
 }
 
 // Writes the next part of the wire that's still owed, and returns its size. That's less than the
@@ -185,6 +192,8 @@ pub fn Sender.finish(edit self) fails SendError {
 pub fn Sender.drain(edit self, edit bytes: [u8], edit flags: [Bool]) -> Size {
   require flags.size == bytes.size
 
+  claim never panics except [further]
+  claim terminates
   claim never allocates
   claim result == min((old self).owed(), bytes.size) and @owed() == (old self).owed() - result
   claim @wire == old @wire + symbols(bytes[..result], flags[..result])
@@ -206,6 +215,8 @@ pub fn Sender.drain(edit self, edit bytes: [u8], edit flags: [Bool]) -> Size {
 
 // Returns how many symbols `drain` still has to give.
 pub fn Sender.owed(self) -> Size {
+  claim never panics
+
   match @phase {
     :open => 0
     :changing(mark) => mark.at - @position
@@ -232,6 +243,7 @@ fn Sender.change_if_due(edit self) {
 fn Sender.pass(edit self, edit bytes: [u8], edit flags: [Bool]) {
   proved require flags.size == bytes.size, @phase is :open or bytes.size <= @owed()
 
+  claim never panics except [further]
   claim @phase == old @phase and @plan == old @plan and @room() == (old self).room()
   claim @wire == old @wire + symbols(bytes, flags)
   claim @message == old @message + if @phase is :open { symbols(old bytes, old flags) } else { [] }
@@ -240,7 +252,7 @@ fn Sender.pass(edit self, edit bytes: [u8], edit flags: [Bool]) {
   @message = proof_only(@message + if @phase is :open { symbols(bytes, flags) } else { [] })
   @shuffler.run(edit bytes, edit flags)
   @wire = proof_only(@wire + symbols(bytes, flags))
-  @position += bytes.size
+  @position = further(@position, bytes.size)
   prove every index, sent in @message {
     if 0 <= @plan.place(index) < @wire.size { @wire[@plan.place(index)] == sent }
   } by {
