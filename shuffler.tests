@@ -33,6 +33,7 @@ test "a long stream runs as it does in the plain interleaver" {
     Layout(7, :helical(30)),
     Layout(51, :helical(8)),
     Layout(204, :staggered(12, 17)),
+    Layout(207, :staggered(52, 4)),
     Layout(40, :rectangular(33)),
     Layout(3, :rectangular(500)),
     Layout(500, :rectangular(3)),

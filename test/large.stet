@@ -23,6 +23,7 @@ fn main() {
     Layout(204, :staggered(12, 17)),
     Layout(255, :rectangular(10_000)),
     interleave.design(Needs { codeword: 64_800, strength: 12, burst: 1000, delay_limit: 1 << 24 }),
+    Layout(207, :staggered(52, 4)),
     Layout(255, :rectangular(40)),
   ]
 

@@ -166,7 +166,7 @@ test "every symbol comes back once and in order across changes" (
 }
 
 test "no burst beats the code, wherever it lands, even on a change" {
-  (codeword, strength, burst) = each((6, 1, 4), (12, 2, 9), (12, 5, 13), (7, 2, 5))
+  (codeword, strength, burst) = each((6, 1, 4), (12, 2, 9), (12, 5, 13), (7, 2, 5), (7, 3, 7))
   choices = interleave.compare(Needs { codeword, strength, burst, delay_limit: 200 })
   expect choices.size == 3
   before = choices[each(0..3)]
