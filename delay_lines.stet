@@ -143,6 +143,8 @@ pub fn DelayLines.run(edit self, edit buffer: [u8], edit bytes: [u8], edit flags
     // Each piece leaves the queues ready for the next.
     invariant @is_kept_in(buffer) and @lines == old @lines
     invariant @taken == old @taken + symbols(old bytes, old flags)[..done]
+
+    // What's done has come out as it should, and the rest is untouched.
     invariant queues.gave(@lines, @taken, old @taken.size, bytes[..done], flags[..done])
     invariant bytes[done..] == (old bytes)[done..] and flags[done..] == (old flags)[done..]
 

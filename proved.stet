@@ -76,7 +76,6 @@ proof fn same_place(n: Int, shape: Shape, a: Int, i: Int, b: Int, j: Int) {
         y / lines + y % lines * step,
         y % lines,
       )
-      same_digits(n, a, i, b, j)
     }
   }
 }

@@ -120,7 +120,6 @@ pub fn Shuffler.run(edit self, edit bytes: [u8], edit flags: [Bool]) {
           == @taken[enters(@layout, @end, index)]
     }
   } by {
-    proved.is_in_time(@layout, index)
     if @route is :blocks(_) and @layout.shape is :rectangular(depth) {
       turn.follows_layout(@layout, depth, @end, index)
     }

@@ -15,9 +15,7 @@ pub proof fn evenly_spaced(n: Count, shape: Shape, depth: Count, burst: Size, st
       few_covered(n, shape, depth, hit.number, hit.from, burst, n)
     }
   } else {
-    hit = Landing { number: 0, from: meaning.place(n, shape, 0, 0) }
     many_covered(n, shape, depth, burst, strength, n)
-    prove meaning.damage(n, shape, hit.number, hit.from, burst) > strength
   }
 }
 

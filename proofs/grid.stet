@@ -67,8 +67,6 @@ proof fn further_on(table: [u8], width: Int, from: Int, more: Int) {
   spec column = from % width + more % width
   spec row = from / width + more / width
   claim offset_for(table, from + more) == named(table, column) + row * cell_size
-
-  if column >= width { digits(width, from + more, row + 1, column - width) }
 }
 
 pub proof fn digits(width: Int, position: Int, row: Int, column: Int) {
@@ -144,8 +142,6 @@ proof fn part_fits(table: [u8], from: Int, rows: Int, row_at: Int, entries: [u8]
   } by {
     cell_of_part(table, from, rows, row_at, entries, rows - 1, column)
   }
-
-  prove named(entries, 0) >= 0
 }
 
 proof fn part_is_apart(table: [u8], from: Int, rows: Int, row_at: Int, entries: [u8]) {

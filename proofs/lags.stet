@@ -27,7 +27,6 @@ pub proof fn never_fall(running: Layout, end: End, width: Int, count: Int, more:
   if count < more {
     never_fall(running, end, width, count, more - 1)
     proved.is_in_time(running, more - 1)
-    prove enters(running, end, more - 1) / width <= leaves(running, end, more - 1) / width
   }
 }
 
@@ -38,15 +37,10 @@ pub proof fn come_to_half_the_delay(running: Layout, end: End, width: Int) {
 
   claim 2 * total(running, end, width, width) == running.delay
 
+  // A symbol is sent late by `unit` times its position in the layout's period.
   (period, unit) = match running.shape {
     :staggered(lines, step) => (lines, step * lines)
     :rectangular(depth) | :helical(depth) => (running.codeword, depth - 1)
-  }
-
-  prove every column in 0..width {
-    meaning.place_of(running, column) == column + column % period * unit
-  } by {
-    queues.place_by_period(running, column)
   }
 
   prove every b in 0..width, a in 0..b {
@@ -62,7 +56,6 @@ pub proof fn come_to_half_the_delay(running: Layout, end: End, width: Int) {
   phases_add_up(period, width)
   prove running.delay == (period - 1) * unit
   prove 2 * phases(period, width) == width * (period - 1)
-  prove 2 * phases(period, width) * unit == width * running.delay
   prove 2 * width * total(running, end, width, width) == width * running.delay
 }
 

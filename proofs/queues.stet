@@ -193,8 +193,6 @@ pub proof fn piece_fits(
       and 0 <= offset_for(backs, at) <= room - cell_size
   } by {
     prove at / queues.size <= to / queues.size
-    prove any queue in queues { queue.into == at % queues.size }
-    prove any queue in queues { queue.out_of == at % queues.size }
   }
 }
 
@@ -345,27 +343,12 @@ pub spec fn carry(queues: [Queue], width: Int, running: Layout, end: End) -> Boo
   }
 }
 
-// A symbol is sent late by a multiple of its position in the layout's period.
-pub proof fn place_by_period(running: Layout, index: Int) {
-  require index >= 0
-
-  claim match running.shape {
-    :rectangular(_) => true
-    :helical(depth) =>
-      meaning.place_of(running, index) == index + index % running.codeword * (depth - 1)
-    :staggered(lines, step) =>
-      meaning.place_of(running, index) == index + index % lines * step * lines
-  }
-}
-
 proof fn rows_are_alike(running: Layout, width: Int, row: Int, column: Int) {
   require repeats_after(running, width), row >= 0, column >= 0
 
   claim meaning.place_of(running, row * width + column)
     == row * width + meaning.place_of(running, column)
 
-  place_by_period(running, column)
-  place_by_period(running, row * width + column)
   period = if running.shape is :staggered(lines, _) { lines } else { running.codeword }
   digits(period, row * width + column, row * (width / period) + column / period, column % period)
 }

@@ -66,13 +66,6 @@ pub proof fn lines_add_up(burst: Burst, first: Int, count: Int) {
   if count > 0 {
     lines_add_up(burst, first, count - 1)
     one_more_symbol(burst.lines, burst.lines, burst.step, first + count - 1, burst.from)
-    one_more_symbol(
-      burst.lines,
-      burst.lines,
-      burst.step,
-      first + count - 1,
-      burst.from + burst.size,
-    )
   }
 }
 
@@ -87,7 +80,6 @@ proof fn one_more_symbol(count: Int, lines: Count, step: Count, index: Int, plac
     line = count - 1
     one_more_symbol(line, lines, step, index, place)
     turns_so_far(lines, line, index / lines, index % lines)
-    turns_so_far(lines, line, index / lines, index % lines + 1)
     has_had_turn(lines, line, place, index / lines + line * step)
   }
 }
@@ -96,9 +88,6 @@ pub proof fn turns_so_far(lines: Count, line: Int, rounds: Int, extra: Int) {
   require 0 <= line < lines, 0 <= extra <= lines
 
   claim turns(lines, line, rounds * lines + extra) == rounds + Int(line < extra)
-
-  has_had_turn(lines, line, rounds * lines + extra, rounds + Int(line < extra))
-  has_had_turn(lines, line, rounds * lines + extra, rounds + Int(line < extra) - 1)
 }
 
 pub proof fn has_had_turn(lines: Count, line: Int, at: Int, round: Int) {
@@ -140,8 +129,6 @@ pub proof fn sum_of_short_lines(
       prove line * step * lines <= (short - 1) * step * lines
       turns_so_far(lines, line, index / lines, index % lines)
       turns_so_far(lines, line, place / lines, place % lines)
-    } else {
-      prove line * step * lines >= short * step * lines
     }
   }
 }

@@ -79,7 +79,6 @@ pub proof fn follows_layout(running: Layout, depth: Count, end: End, index: Int)
 
   n = running.codeword
   (block, row, column) = (index / n / depth, index / n % depth, index % n)
-  prove index == block * (depth * n) + row * n + column
   match end {
     :sending => turns_block(Turn.of(n, depth, end), block, row, column)
     :receiving => turns_block(Turn.of(n, depth, end), block, column, row)

@@ -62,9 +62,7 @@ pub proof fn cases_are_enough(trial: Trial) {
     meaning.damage(trial.n, :staggered(trial.lines, trial.step), hit.number, hit.from, trial.size)
       <= trial.strength
   } by {
-    digits(trial.spacing, hit.number * trial.n, hit.number * (trial.n / trial.spacing), 0)
     from_anywhere(trial, hit.number * trial.n, hit.from)
-    shares.damages_codeword(trial.burst(hit.from), trial.n, hit.number, trial.n)
   }
 }
 
@@ -123,30 +121,9 @@ proof fn from_symbol(trial: Trial, first: Int, index: Int) {
     back = line - line % spacing
     rounds = trial.last_round - index / lines
     moved_first = first - back + rounds * lines
-    is_multiple(spacing, moved_first, first / spacing - line / spacing + rounds * (lines / spacing))
-    same_multiple(
-      spacing,
-      moved_first,
-      trial.last_round * lines,
-      trial.last_round * (lines / spacing),
-    )
-    prove every i in first..first + trial.n {
-      if trial.burst(from).covers(i) { i % lines >= back }
-    } by {
-      prove if i % lines < line {
-        i % lines * trial.step * lines <= (line - 1) * trial.step * lines
-      }
-    }
-
     moved(trial, first, trial.n, from, back, rounds)
     slides(trial, line % spacing, moved_first)
   }
-}
-
-proof fn is_multiple(spacing: Count, a: Int, times: Int) {
-  require a == times * spacing
-
-  claim a % spacing == 0
 }
 
 // Multiples that are less than one spacing apart are the same.
@@ -195,7 +172,6 @@ proof fn moved(trial: Trial, first: Int, count: Int, from: Int, back: Int, round
     i = first + count - 1
     if trial.burst(from).covers(i) {
       digits(trial.lines, moved_first + count - 1, i / trial.lines + rounds, i % trial.lines - back)
-      prove trial.burst(moved_from).covers(moved_first + count - 1)
     }
   }
 }
@@ -221,13 +197,8 @@ proof fn slides(trial: Trial, line: Int, first: Int) {
   same_multiple(spacing, first, below, edge / spacing)
   same_multiple(spacing, first, below + spacing, edge / spacing + 1)
   if first <= edge < next {
-    prove every i in first..below { not burst.covers(i) } by { in_round(trial, round, from, i, i) }
     starts_later(burst, first, below, trial.n)
   } else if first > edge and burst.covers(first - 1) {
-    prove every i in above..first { burst.covers(i) } by {
-      in_round(trial, round, from, i, first - 1)
-    }
-
     starts_earlier(burst, first, above, trial.n)
   } else {
     prove every i in first..next { not burst.covers(i) } by {
@@ -235,7 +206,6 @@ proof fn slides(trial: Trial, line: Int, first: Int) {
     }
 
     starts_later(burst, first, next, trial.n)
-    is_multiple(spacing, next, (round + 1) * (lines / spacing))
     slides(trial, line, next)
   }
 }
@@ -248,8 +218,6 @@ proof fn in_round(trial: Trial, round: Int, from: Int, a: Int, b: Int) {
   claim (place >= from) == (a >= trial.edge(round, from))
 
   digits(trial.lines, a, round, a - round * trial.lines)
-  digits(trial.lines, b, round, b - round * trial.lines)
-  prove place == round * trial.lines + (a - round * trial.lines) * trial.stride()
 }
 
 proof fn starts_later(burst: Burst, first: Int, later: Int, n: Count) {
@@ -296,10 +264,11 @@ pub proof fn case_can_happen(trial: Trial, first: Int, from: Int) {
   mix = bezout(n, lines)
   prove trial.spacing % mix.divisor == 0
   times = first / trial.spacing * (trial.spacing / mix.divisor)
-  prove times * mix.divisor == first
   spare = shares.rounded_up(-times * mix.of_a, lines)
   number = times * mix.of_a + spare * lines
   rounds = spare * n - times * mix.of_b
+
+  // This codeword starts a whole number of rounds away from `first`.
   prove number * n == first + rounds * lines
   hit = Landing { number, from: from + rounds * lines }
   moved(trial, first, n, from, 0, rounds)
