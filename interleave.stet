@@ -82,6 +82,7 @@ pub fn design(needs: Needs) -> Layout fails Refusal {
     gaps.some_damage(needs.codeword, rival, needs.burst)
   }
 
+  // This comes first, so that a codeword that's too long is always refused as such.
   candidates = compare(needs)
   if needs.strength == 0 and needs.burst > 0 { fail :no_strength }
   candidates.min_by(candidate => candidate.delay) else fail :over_delay_limit

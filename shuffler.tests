@@ -42,6 +42,10 @@ test "a long stream runs as it does in the plain interleaver" {
   check_both_ends(layout, 40_000, chunk: each(1, 47, 500, 100_000))
 }
 
+test "a codeword that's too long to design for can be streamed" {
+  check_both_ends(Layout(65_537, :staggered(5, 3)), 2 * 65_537, chunk: 5000)
+}
+
 type Length = Int where 1 <= it <= 70
 type Chunk = Int where 1 <= it <= 2500
 
