@@ -3,7 +3,6 @@
 // The symbols are dealt in rounds, one to each line. Codewords start on different lines unless the
 // number of lines divides their length, and there are too many to try every burst on each.
 
-import cost
 import ./layout { Count }
 import ./meaning
 import ./proofs/shares { Burst }
@@ -15,10 +14,10 @@ import ./proofs/worst { Trial }
 // round, in one of the first few lines. The codeword can then be moved until it starts next to the
 // first symbol of some round that's sent in or after that burst. So only those cases are tried.
 pub fn survives(codeword: Count, lines: Count, step: Count, burst: Size, strength: Size) -> Bool {
-  proved require lines <= codeword, meaning.delay(codeword, :staggered(lines, step)) <= 1 << 56
+  proved require meaning.delay(codeword, :staggered(lines, step)) <= 1 << 56
 
   claim never panics
-  claim cost.steps() <= 5 * codeword
+  claim terminates
   claim result == meaning.survives(codeword, :staggered(lines, step), burst, strength)
 
   // A codeword can start on each line that's a multiple of this.

@@ -3,7 +3,6 @@
 
 pub module
 
-import cost
 import ./layout
 import ./mark
 import ./meaning
@@ -52,7 +51,10 @@ pub fn design(needs: Needs) -> Layout fails Refusal {
   claim never panics
   claim terminates
   claim (fails :codeword_too_long) == meaning.is_too_long(needs)
-  claim if meaning.is_too_long(needs) { cost.steps() == 0 }
+  claim if meaning.is_too_long(needs) {
+    search.best_helical never called and search.best_staggered never called
+  }
+
   claim if succeeds {
     result.codeword == needs.codeword and meaning.qualifies(needs, result.shape)
   }
@@ -94,7 +96,10 @@ pub fn compare(needs: Needs) -> List<Layout> fails Refusal {
   claim never panics
   claim terminates
   claim if meaning.is_too_long(needs) { fails :codeword_too_long } else { succeeds }
-  claim if meaning.is_too_long(needs) { cost.steps() == 0 }
+  claim if meaning.is_too_long(needs) {
+    search.best_helical never called and search.best_staggered never called
+  }
+
   claim if succeeds {
     every found in result { meaning.is_sound(found, needs) }
   }
