@@ -62,6 +62,7 @@ pub fn Blocks.new(layout: Layout, depth: Count, end: End, edit buffer: [u8]) -> 
   proved require every at in 0..buffer_size(layout, depth) { buffer[at] == 0 }
 
   claim never panics
+  claim terminates
   claim result.is_kept_in(buffer) and result.taken.is_empty()
   claim result.order == Turn.of(layout.codeword, depth, end)
 
@@ -99,6 +100,7 @@ pub fn Blocks.run(edit self, edit buffer: [u8], edit bytes: [u8], edit flags: [B
   proved require @is_kept_in(buffer)
 
   claim never panics
+  claim terminates
   claim @is_kept_in(buffer) and @order == old @order
   claim @taken == old @taken + symbols(old bytes, old flags)
   claim @gave(old @taken.size, bytes, flags)

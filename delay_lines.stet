@@ -85,6 +85,7 @@ pub fn DelayLines.new(layout: Layout, period: Count, end: End, edit buffer: [u8]
   proved require buffer_size(layout, period) <= buffer.size
 
   claim never panics
+  claim terminates
   claim result.is_kept_in(buffer) and result.taken.is_empty()
   claim queues.carry(result.lines, result.lines.size, layout, end)
 
@@ -133,6 +134,7 @@ pub fn DelayLines.run(edit self, edit buffer: [u8], edit bytes: [u8], edit flags
   proved require @is_kept_in(buffer)
 
   claim never panics
+  claim terminates
   claim @is_kept_in(buffer) and @lines == old @lines
   claim @taken == old @taken + symbols(old bytes, old flags)
   claim queues.gave(@lines, @taken, old @taken.size, bytes, flags)

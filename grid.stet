@@ -168,6 +168,7 @@ pub fn scatter(edit cells: [u8], table: [u8], from: Size, bytes: [u8], flags: [B
 
   spec is_sound = cells_are_apart(table, from, from + bytes.size)
   claim never panics
+  claim terminates
   claim if is_sound {
     holds_piece(cells, table, from, bytes, flags, bytes.size)
       and only_cells_changed(cells, old cells, table, from, from + bytes.size)
@@ -220,6 +221,7 @@ pub fn gather(cells: [u8], table: [u8], from: Size, edit bytes: [u8], edit flags
   proved require cells_fit(table, from, from + bytes.size, cells.size)
 
   claim never panics
+  claim terminates
   claim gives_piece(cells, table, from, bytes, flags, bytes.size)
 
   each_part(table, from, bytes.size, (done, start, end, row_at, entries) => {

@@ -63,6 +63,7 @@ pub fn buffer_size(layout: Layout) -> Int {
 // The buffer is made large enough for each of the later layouts too.
 pub fn Shuffler.new(layout: Layout, later: [Layout], end: End) -> Shuffler {
   claim never panics
+  claim terminates
   claim is_room_for_largest(result.room(), layout, later)
   claim result.layout == layout and result.end == end and result.taken.is_empty()
 
@@ -81,6 +82,7 @@ pub fn Shuffler.restart(edit self, layout: Layout) {
   require @has_room_for(layout)
 
   claim never panics
+  claim terminates
   claim @layout == layout and @end == old @end and @taken.is_empty()
 
   @buffer[..buffer_size(layout)].fill(0)
@@ -111,6 +113,7 @@ pub fn Shuffler.run(edit self, edit bytes: [u8], edit flags: [Bool]) {
 
   spec from = old @taken.size
   claim never panics
+  claim terminates
   claim @layout == old @layout and @end == old @end
   claim @taken == old @taken + symbols(old bytes, old flags)
   claim every index in 0..@taken.size {
