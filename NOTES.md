@@ -4,17 +4,20 @@
 None.
 
 ## Rules that must always hold
-1. Whatever the sizes of my chunks, every symbol I send comes back once, in order and with its doubt flag, even across a layout change.
+1. Whatever the sizes of my chunks, every symbol I send comes back once, in order and with its doubt flag, even across a layout change. A receiver that starts afresh at a beacon keeps rule 8 from there on instead.
 2. No burst within the length that I stated damages more symbols of one codeword than my code can mend, wherever it lands and whichever line the codeword starts on, even on a layout change.
 3. For codewords of up to 65,536, I get the qualifying layout with the least delay, uneven lines included, and I'm refused only if none is within my delay limit.
 4. A symbol comes back after exactly the delay that its layout states.
 5. Once a sender or a receiver is made, it takes no more memory.
 6. A call that's refused changes nothing.
 7. A sender or a receiver that's used as README.md says never panics.
+8. After starting afresh, I get exactly what a receiver that heard everything would give, from the first codeword that I heard whole. I never get filler or a stale symbol.
+9. Giving beacons to a receiver that's in step never costs me a symbol.
+10. Beacons and joins take no memory and never panic, and a refused join changes nothing.
 
 ## Other rules
 - The delay limit covers both ends: it's the time from entering the sender to leaving the receiver, counted in symbols.
-- The caller carries each mark, by its own framing or control channel. A mark among the symbols could be destroyed by a burst, or be imitated by data.
+- The caller carries each mark and beacon, by its own framing or control channel. A mark among the symbols could be destroyed by a burst, or be imitated by data.
 - A codeword's length is judged before any other need, so one that's too long is refused as such even if the code mends nothing, or needs no spreading.
 - If layouts tie for the least delay, rectangular is chosen before helical, and helical before staggered. Among staggered ones, the one with the fewest lines is chosen.
 - If the code can mend the burst with no spreading, the choice is `:rectangular(1)`, which has no delay and no buffer.
@@ -23,3 +26,7 @@ None.
 - A finished sender can't be used again. To push out what's held and then carry on, change to the same layout.
 - A mark that's repeated, out of order, already passed, or not at the end of a codeword is refused.
 - A stream can run for 2^63 places on the wire, which is over 90 years at the package's top speed. An end panics if it would pass that, or 2^56 marks.
+- A beacon that breaks several rules is refused for the first: room for its layout, its position against its layout's start, its count of symbols, the limit on its position, the limit on its marks, and then its mark ahead.
+- A beacon is judged before it's compared with the receiver, so one past 2^62 places or 2^55 marks is refused even by a receiver that's in step.
+- A beacon's mark may be at the beacon's own position, though no sender gives one so. The receiver joins, and then changes layouts at once.
+- A finishing sender's beacon doesn't say that the stream is ending.
