@@ -3,6 +3,7 @@
 
 pub module
 
+import ./beacon
 import ./layout
 import ./mark
 import ./meaning
@@ -25,6 +26,8 @@ pub type Receiver = receiver.Receiver
 pub type Mark = mark.Mark
 pub type WirePosition = mark.WirePosition
 pub type BadMark = receiver.BadMark
+pub type Beacon = beacon.Beacon
+pub type Total = beacon.Total
 
 // Only claims can use these two.
 pub type Plan = plan.Plan

@@ -1,5 +1,6 @@
 // The end that puts symbols in their places on the wire.
 
+import ./beacon { Beacon, Total }
 import ./layout { Layout }
 import ./mark { Mark, WirePosition, further, next_number }
 import ./meaning
@@ -27,8 +28,9 @@ pub type Sender {
   shuffler: Shuffler,
   phase: Phase = :open,
   marks_made: Size = 0,
-  // Where on the wire the current layout began.
+  // Where on the wire the current layout began, and how many symbols it had taken by then.
   start: WirePosition = 0,
+  symbols_before: Total = 0,
   // How many symbols have been put on the wire, including filler.
   pub readonly position: WirePosition = 0,
   // Its first layout and the marks that it has made, all that it has taken, and all that it has
@@ -45,6 +47,7 @@ pub type Sender {
 
   claim @shuffler.end is :sending and @marks_made == @plan.marks.size
   claim @running().layout() == @shuffler.layout and @running().start() == @start
+  claim @running().before() == @symbols_before <= @start
   claim @shuffler.taken.size == @position - @start
   claim 0 <= @running().before() <= @message.size
     and @message[@running().before()..].is_prefix_of(@shuffler.taken)
@@ -224,6 +227,23 @@ pub fn Sender.owed(self) -> Size {
   }
 }
 
+// Says where the stream has got to, so that a receiver can join it at the next place on the wire.
+pub fn Sender.beacon(self) -> Beacon {
+  claim never panics
+  claim terminates
+  claim never allocates
+
+  ahead: Mark? = if @phase is :changing(mark) { mark } else { none }
+  Beacon {
+    position: @position,
+    layout: @layout(),
+    start: @start,
+    marks_before: @marks_made - Int(ahead is not none),
+    symbols_before: @symbols_before,
+    ahead,
+  }
+}
+
 fn Sender.check_open(self) fails SendError {
   match @phase {
     :open => {}
@@ -234,6 +254,7 @@ fn Sender.check_open(self) fails SendError {
 
 fn Sender.change_if_due(edit self) {
   if @phase is :changing(mark) and mark.at == @position {
+    @symbols_before += @position - @start - @layout().delay
     @shuffler.restart(mark.next)
     @start = @position
     @phase = :open

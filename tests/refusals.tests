@@ -1,7 +1,7 @@
 // Makes calls in any order, allowed or not, and compares each answer with a plain account of the
 // rules. The accounts count symbols one at a time, and keep every mark.
 
-import interleave { BadMark, Layout, Mark, Receiver, SendError, Sender }
+import interleave { BadMark, Beacon, Layout, Mark, Receiver, SendError, Sender }
 import ../model
 
 // There's room for all but the last.
@@ -28,6 +28,9 @@ data SenderAccount {
   layout: Layout,
   marks: List<Mark> = [],
   position: Int = 0,
+  sent: Int = 0,
+  // How many symbols had been sent at each mark.
+  sent_by_mark: List<Int> = [],
   left_of_codeword: Int = 0,
   owed: Int = 0,
   is_finished: Bool = false,
@@ -36,6 +39,18 @@ data SenderAccount {
 fn SenderAccount.closure(self) -> SendError? {
   if @is_finished { return :finished }
   if @owed > 0 { :undrained } else { none }
+}
+
+fn SenderAccount.beacon(self) -> Beacon {
+  passed = @marks.filter(mark => mark.at <= @position)
+  Beacon {
+    position: @position,
+    layout: @layout,
+    start: passed.last()?.at else 0,
+    marks_before: passed.size,
+    symbols_before: @sent_by_mark[..passed.size].last() else 0,
+    ahead: @marks.get(passed.size),
+  }
 }
 
 fn check_sender(calls: [SenderCall]) {
@@ -55,7 +70,7 @@ fn check_sender(calls: [SenderCall]) {
     }
 
     expect sender.position == account.position and sender.owed() == account.owed
-    expect sender.layout() == account.layout
+    expect sender.layout() == account.layout and sender.beacon() == account.beacon()
   }
 }
 
@@ -71,6 +86,7 @@ fn check_send(edit sender: Sender, edit account: SenderAccount, count: Int) {
     if account.left_of_codeword == 0 { account.left_of_codeword = account.layout.codeword }
     account.left_of_codeword -= 1
     account.position += 1
+    account.sent += 1
   }
 }
 
@@ -89,6 +105,7 @@ fn check_change(edit sender: Sender, edit account: SenderAccount, choice: Choice
   expect expected is none and mark.next == next
   expect mark.number == account.marks.size and mark.at == account.position + account.owed
   account.marks.push(mark)
+  account.sent_by_mark.push(account.sent)
 }
 
 fn check_drain(edit sender: Sender, edit account: SenderAccount, room: Int) {
