@@ -6,6 +6,12 @@ import ./proofs/gaps
 
 pub type Count = Size where it >= 1
 
+// A stream can be joined up to here, which leaves it as many places again to run for.
+pub const latest_join = 1 << 62
+
+// How many places of a layout have gone by when it's joined.
+pub type Elapsed = Int where 0 <= it <= latest_join
+
 pub type Shape =
   // A block of `depth` codewords is written by rows and sent by columns.
   | rectangular(depth: Count)
@@ -93,6 +99,24 @@ pub fn Layout.place(self, index: Size) -> Int {
     }
     :helical(depth) => index + index % @codeword * (depth - 1)
     :staggered(lines, step) => index + index % lines * step * lines
+  }
+}
+
+// Returns how many codewords have a place among a layout's first `places`. Codewords reach the wire
+// in order, so those are its first ones.
+pub fn codewords_begun(running: Layout, places: Elapsed) -> Int {
+  claim never panics
+
+  n = running.codeword
+  match running.shape {
+    :rectangular(depth) => {
+      // A block's first column has a symbol of each of its codewords.
+      in_blocks = max(0, places - running.delay / 2)
+      in_blocks / (depth * n) * depth + min(in_blocks % (depth * n), depth)
+    }
+    :helical(_) => places.ceil_div(n)
+    // A codeword's earliest symbol is its first on the line that holds nothing.
+    :staggered(lines, _) => if places == 0 { 0 } else { (places - 1) / lines * lines / n + 1 }
   }
 }
 

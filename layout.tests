@@ -100,3 +100,23 @@ test "a codeword that's too long to list can be asked about" {
   expect not Layout(huge - 1, :helical(2)).survives(burst: huge, strength: huge / 2 - 1)
   expect not Layout(huge, :staggered(3, huge / 6)).survives(burst: huge, strength: 1)
 }
+
+test "the codewords that have begun are those with a symbol on the plain interleaver's wire" {
+  for layout in model.layouts(each(1..=9), 5) {
+    var seen = Set<Int>()
+    for places, sent in model.wire(layout.codeword, layout.shape, 300)[..200] {
+      begun = codewords_begun(layout, places)
+      expect seen.size == begun and seen.all(number => number < begun)
+      if sent is some(symbol) { seen.add(symbol / layout.codeword) }
+    }
+  }
+}
+
+test "the codewords that have begun can be counted for the largest layouts, at any age" {
+  huge = 1 << 56
+  expect codewords_begun(Layout(huge, :rectangular(1)), latest_join) == 64
+  expect codewords_begun(Layout(1, :rectangular(huge)), latest_join) == latest_join
+  expect codewords_begun(Layout(2, :rectangular(huge / 2)), latest_join) == latest_join / 2
+  expect codewords_begun(Layout(huge - 1, :helical(2)), latest_join) == 65
+  expect codewords_begun(Layout(huge, :staggered(2, huge / 2)), latest_join) == 64
+}

@@ -1,5 +1,6 @@
 // The end that puts symbols back in order.
 
+import ./beacon { Total }
 import ./layout { Layout }
 import ./mark { Mark, WirePosition, further, next_number }
 import ./meaning
@@ -27,8 +28,9 @@ pub type Receiver {
   // A mark that the wire hasn't reached yet.
   ahead: Mark? = none,
   marks_passed: Size = 0,
-  // Where on the wire the current layout began.
+  // Where on the wire the current layout began, and how many symbols had fallen due by then.
   start: WirePosition = 0,
+  symbols_before: Total = 0,
   // How many symbols have been taken from the wire, including filler.
   pub readonly position: WirePosition = 0,
   // Its first layout and the marks that it has accepted, all that it has taken, and all that it has
@@ -43,6 +45,7 @@ pub type Receiver {
 
   claim @shuffler.end is :receiving and @plan.marks.size == @marks_passed + Int(@ahead is not none)
   claim @running().layout() == @shuffler.layout and @running().start() == @start
+  claim @running().before() == @symbols_before <= @start
   claim @start <= @position and @shuffler.taken == @wire[@start..]
   // A change never cuts a codeword short, or leads to a layout that there's no room for.
   claim if @ahead is some(mark) {
@@ -94,6 +97,16 @@ pub fn Receiver.new(layout: Layout, later: [Layout] = []) -> Receiver {
 
 pub fn Receiver.layout(self) -> Layout { @shuffler.layout }
 
+// Returns how many of the sender's symbols have fallen due since the stream's start. Those that
+// `receive` returns are the ones just before this count.
+pub fn Receiver.progress(self) -> Total {
+  claim never panics
+  claim never allocates
+  claim result == @plan.due(@position)
+
+  @symbols_before + max(0, @position - @start - @layout().delay)
+}
+
 // Has the receiver change layouts when the wire reaches the mark. It has to be given each mark in
 // turn, once it has reached the one before, and before it goes past this one.
 pub fn Receiver.follow(edit self, mark: Mark) fails BadMark {
@@ -118,6 +131,7 @@ pub fn Receiver.follow(edit self, mark: Mark) fails BadMark {
   proof plan.one_more_mark(@plan, mark)
   @plan = proof_only(@plan.then(mark))
   if mark.at == @position {
+    @symbols_before += carried
     @shuffler.restart(mark.next)
     @marks_passed = next_number(@marks_passed)
     @start = @position
@@ -189,6 +203,7 @@ fn Receiver.pass(edit self, edit bytes: [u8], edit flags: [Bool]) -> Size {
   }
 
   if @ahead is some(mark) and mark.at == @position {
+    @symbols_before += @position - @start - @layout().delay
     @shuffler.restart(mark.next)
     @ahead = none
     @marks_passed = next_number(@marks_passed)

@@ -55,6 +55,7 @@ test "a symbol comes back after exactly the layout's delay" {
       due = now - layout.delay
       expect receive(edit receiver, send(edit sender, message.part(now, now + 1)), 1)
         == if due < 0 { Symbols {} } else { message.part(due, due + 1) }
+      expect receiver.progress() == max(0, due + 1)
     }
   }
 }
@@ -159,6 +160,7 @@ test "every symbol comes back once and in order across changes" (
     receiver.follow(mark)
     to = min(mark.at + overrun, marks.get(at + 1)?.at else wire.size())
     received.extend(receive(edit receiver, wire.part(receiver.position, to), chunk * chunk))
+    expect receiver.progress() == received.size()
   }
 
   received.extend(receive(edit receiver, wire.part(receiver.position, wire.size()), chunk))
