@@ -5,9 +5,9 @@
 // half the delay later as a grid whose columns are the block's rows.
 
 import ./grid { cell_size }
-import ./layout { Count, End, Layout }
+import ./layout { Count, Elapsed, End, Layout }
 import ./proofs/turn { Turn }
-import ./symbol { Symbol, symbol_at, symbols }
+import ./symbol { Symbol, fillers, symbol_at, symbols }
 
 // The two positions count cells from the start of the ring.
 pub type Blocks {
@@ -92,6 +92,18 @@ pub fn Blocks.new(layout: Layout, depth: Count, end: End, edit buffer: [u8]) -> 
     order: proof_only(order),
     taken: proof_only([]),
   }
+}
+
+// Moves a new ring on, as if this much filler had gone through it.
+pub fn Blocks.skip(edit self, places: Elapsed) {
+  proved require @taken.is_empty()
+
+  claim never panics
+  claim @taken == fillers(places) and @order == old @order
+
+  @store_at = (@store_at + places) % (2 * @block_size)
+  @load_at = (@load_at + places) % (2 * @block_size)
+  @taken = proof_only(fillers(places))
 }
 
 // Puts symbols in, and overwrites them with as many that come out.

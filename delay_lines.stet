@@ -7,11 +7,11 @@
 // The buffer holds the table of the queues' fronts, the table of their backs, and then the cells.
 
 import ./grid
-import ./layout { Count, End, Layout }
+import ./layout { Count, Elapsed, End, Layout }
 import ./proofs/lags
 import ./proofs/queues { Queue }
 import ./proved
-import ./symbol { Symbol, symbols }
+import ./symbol { Symbol, fillers, symbols }
 
 // A layout with fewer lines is repeated across the grid, since short rows are slow.
 const least_width = 48
@@ -126,6 +126,17 @@ pub fn DelayLines.new(layout: Layout, period: Count, end: End, edit buffer: [u8]
 
   proof queues.start_empty(lines, buffer[2 * table_size..], queued)
   DelayLines { width, queued, position: 0, lines: proof_only(lines), taken: proof_only([]) }
+}
+
+// Moves new delay lines on, as if this much filler had gone through them.
+pub fn DelayLines.skip(edit self, places: Elapsed) {
+  proved require @taken.is_empty()
+
+  claim never panics
+  claim @taken == fillers(places) and @lines == old @lines
+
+  @position = places % @width
+  @taken = proof_only(fillers(places))
 }
 
 // Puts symbols in, and overwrites them with as many that come out.

@@ -2,12 +2,12 @@
 
 import ./blocks { Blocks }
 import ./delay_lines { DelayLines }
-import ./layout { End, Layout }
+import ./layout { Elapsed, End, Layout }
 import ./meaning { enters, leaves }
 import ./proofs/queues
 import ./proofs/turn { Turn }
 import ./proved
-import ./symbol { Symbol, symbols }
+import ./symbol { Symbol, fillers, symbols }
 
 // A layout with no delay leaves every symbol where it is.
 type Route = straight | blocks(Blocks) | delay_lines(DelayLines)
@@ -77,18 +77,25 @@ pub fn Shuffler.new(layout: Layout, later: [Layout], end: End) -> Shuffler {
 
 pub fn Shuffler.has_room_for(self, layout: Layout) -> Bool { buffer_size(layout) <= @buffer.size }
 
-// Forgets what's in the buffer, and starts a layout from its beginning.
-pub fn Shuffler.restart(edit self, layout: Layout) {
+// Forgets what's in the buffer, and starts a layout as if it had already run on `elapsed` places of
+// filler. That takes no longer than starting from its beginning.
+pub fn Shuffler.restart(edit self, layout: Layout, elapsed: Elapsed = 0) {
   require @has_room_for(layout)
 
   claim never panics
   claim terminates
-  claim @layout == layout and @end == old @end and @taken.is_empty()
+  claim @layout == layout and @end == old @end and @taken == fillers(elapsed)
 
   @buffer[..buffer_size(layout)].fill(0)
   @route = route_for(layout, @end, edit @buffer)
+  match edit @route {
+    :straight => {}
+    :blocks(route) => route.skip(elapsed)
+    :delay_lines(route) => route.skip(elapsed)
+  }
+
   @layout = layout
-  @taken = proof_only([])
+  @taken = proof_only(fillers(elapsed))
 }
 
 fn route_for(layout: Layout, end: End, edit buffer: [u8]) -> Route {

@@ -64,6 +64,20 @@ test "the longest pieces fit, from every column" {
   check_both_ends(layout, 50 * 24 * 48, chunk: each(24 * 48 - 1, 24 * 48, 24 * 48 + 1))
 }
 
+test "a used shuffler that's restarted partway runs as if it had only taken filler" {
+  (end, elapsed) = (each(End.all), each(0, 1, 7, 47, 48, 59, 1001))
+  for layout in model.layouts(each(1, 2, 5, 6), 4) {
+    var shuffler = Shuffler(layout, [], end), stale = model.noise(100, seed: 2)
+    shuffler.run(edit stale.bytes, edit stale.flags)
+    shuffler.restart(layout, elapsed)
+
+    var symbols = model.noise(600), whole = model.filler(elapsed)
+    whole.extend(symbols)
+    shuffler.run(edit symbols.bytes, edit symbols.flags)
+    expect symbols == through(layout, end, whole, 100).part(elapsed, elapsed + 600)
+  }
+}
+
 test "the size of the largest layouts' buffers can be asked for" {
   huge = 1 << 56
   for layout in [

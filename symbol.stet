@@ -5,6 +5,14 @@ pub spec data Symbol { byte: u8, is_doubted: Bool }
 
 pub spec fn filler() -> Symbol { Symbol { byte: 0, is_doubted: false } }
 
+pub spec fn fillers(count: Int) -> [Symbol] {
+  require count >= 0
+
+  claim result.size == count and every held in result { held == filler() }
+
+  range_list(0, count).map(_ => filler())
+}
+
 pub spec fn symbols(bytes: [u8], flags: [Bool]) -> [Symbol] {
   require flags.size == bytes.size
 
