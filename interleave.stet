@@ -28,6 +28,8 @@ pub type WirePosition = mark.WirePosition
 pub type BadMark = receiver.BadMark
 pub type Beacon = beacon.Beacon
 pub type Total = beacon.Total
+pub type Joined = receiver.Joined
+pub type BadBeacon = receiver.BadBeacon
 
 // Only claims can use these two.
 pub type Plan = plan.Plan

@@ -1,7 +1,7 @@
 // The end that puts symbols back in order.
 
-import ./beacon { Total }
-import ./layout { Layout }
+import ./beacon { Beacon, Total }
+import ./layout { Layout, codewords_begun, latest_join }
 import ./mark { Mark, WirePosition, further, next_number }
 import ./meaning
 import ./plan { Plan }
@@ -23,6 +23,32 @@ BadMark is Shown {
   }
 }
 
+// A stream can be joined after this many marks, which leaves it as many again.
+const most_marks_to_join = 1 << 55
+
+pub type Joined = in_step | afresh
+
+pub type BadBeacon =
+  | no_room
+  | before_start
+  | too_many_symbols
+  | too_far
+  | too_many_marks
+  | bad_mark(BadMark)
+
+BadBeacon is Shown {
+  fn text(self) -> Text {
+    match self {
+      :no_room => "the beacon's layout needs a larger buffer than the receiver was made with"
+      :before_start => "the beacon's position is before its layout began"
+      :too_many_symbols => "the beacon counts more symbols than places before its layout"
+      :too_far => "the beacon's position is over 2^62"
+      :too_many_marks => "the beacon counts over 2^55 marks"
+      :bad_mark(reason) => "the beacon's mark can't be followed: {reason}"
+    }
+  }
+}
+
 pub type Receiver {
   shuffler: Shuffler,
   // A mark that the wire hasn't reached yet.
@@ -31,7 +57,10 @@ pub type Receiver {
   // Where on the wire the current layout began, and how many symbols had fallen due by then.
   start: WirePosition = 0,
   symbols_before: Total = 0,
-  // How many symbols have been taken from the wire, including filler.
+  // How many of the current layout's first symbols aren't returned, as it was joined too late for
+  // their codewords.
+  missed: Total = 0,
+  // The position of the next place on the wire.
   pub readonly position: WirePosition = 0,
   // Its first layout and the marks that it has accepted, all that it has taken, and all that it has
   // returned.
@@ -120,18 +149,80 @@ pub fn Receiver.follow(edit self, mark: Mark) fails BadMark {
 
   claim if succeeds { @plan == (old @plan).then(mark) }
 
-  if mark.number != @marks_passed + Int(@ahead is not none) { fail :out_of_turn }
-  if @ahead is not none { fail :too_soon }
-  if mark.at < @position { fail :too_late }
+  @check_mark(@point(), mark)
+  @accept(mark)
+}
 
-  carried = mark.at - @start - @layout().delay
-  if carried < 0 or carried % @layout().codeword != 0 { fail :misplaced }
+// Has the receiver take the next symbol that it's given to be from the beacon's position. If it
+// agrees with the beacon on all but the mark ahead, it's in step and loses nothing. Otherwise it
+// starts afresh, and returns only the codewords that have no place before that position.
+pub fn Receiver.join(edit self, beacon: Beacon) -> Joined fails BadBeacon {
+  claim never panics
+  claim terminates
+  claim never allocates
+
+  if not @shuffler.has_room_for(beacon.layout) { fail :no_room }
+  if beacon.position < beacon.start { fail :before_start }
+  if beacon.symbols_before > beacon.start { fail :too_many_symbols }
+  if beacon.position > latest_join { fail :too_far }
+  if beacon.marks_before > most_marks_to_join { fail :too_many_marks }
+
+  point = Beacon { ..beacon, ahead: none }
+  if beacon.ahead is some(mark) {
+    @check_mark(point, mark) catch reason { fail :bad_mark(reason) }
+  }
+
+  is_in_step = point == Beacon { ..@point(), ahead: none }
+  if not is_in_step { @start_afresh(point) }
+  if beacon.ahead is some(mark) {
+    @ahead = none
+    @accept(mark)
+  }
+
+  if is_in_step { :in_step } else { :afresh }
+}
+
+// Where the receiver takes the stream to have got to.
+fn Receiver.point(self) -> Beacon {
+  Beacon {
+    position: @position,
+    layout: @layout(),
+    start: @start,
+    marks_before: @marks_passed,
+    symbols_before: @symbols_before,
+    ahead: @ahead,
+  }
+}
+
+// Fails if the receiver couldn't follow the mark from this point in a stream.
+fn Receiver.check_mark(self, point: Beacon, mark: Mark) fails BadMark {
+  if mark.number != point.marks_before + Int(point.ahead is not none) { fail :out_of_turn }
+  if point.ahead is not none { fail :too_soon }
+  if mark.at < point.position { fail :too_late }
+
+  carried = mark.at - point.start - point.layout.delay
+  if carried < 0 or carried % point.layout.codeword != 0 { fail :misplaced }
   if not @shuffler.has_room_for(mark.next) { fail :no_room }
+}
 
+fn Receiver.start_afresh(edit self, point: Beacon) {
+  elapsed = point.position - point.start
+  @shuffler.restart(point.layout, elapsed)
+  @ahead = none
+  @marks_passed = point.marks_before
+  @start = point.start
+  @symbols_before = point.symbols_before
+  @missed = codewords_begun(point.layout, elapsed) * point.layout.codeword
+  @position = point.position
+}
+
+// Holds a mark that has been checked, or changes layouts now if the wire has reached it.
+fn Receiver.accept(edit self, mark: Mark) {
   proof plan.one_more_mark(@plan, mark)
   @plan = proof_only(@plan.then(mark))
   if mark.at == @position {
-    @symbols_before += carried
+    @symbols_before += @position - @start - @layout().delay
+    @missed = 0
     @shuffler.restart(mark.next)
     @marks_passed = next_number(@marks_passed)
     @start = @position
@@ -177,7 +268,8 @@ pub fn Receiver.receive(edit self, edit bytes: [u8], edit flags: [Bool]) -> Size
   count
 }
 
-// Runs a piece of the wire that's all in one layout, and returns how much filler comes out first.
+// Runs a piece of the wire that's all in one layout, and returns how many of the symbols that come
+// out first are to be dropped.
 fn Receiver.pass(edit self, edit bytes: [u8], edit flags: [Bool]) -> Size {
   proved require flags.size == bytes.size
   proved require if @ahead is some(mark) { @position + bytes.size <= mark.at }
@@ -187,12 +279,13 @@ fn Receiver.pass(edit self, edit bytes: [u8], edit flags: [Bool]) -> Size {
   claim @wire == old @wire + symbols(old bytes, old flags)
   claim @message == old @message + symbols(bytes[result..], flags[result..])
 
-  // For as long as its delay, a new layout has only filler to give.
-  filler = (@layout().delay - (@position - @start)).clamp(0, bytes.size)
+  // For as long as its delay, a new layout has only filler to give. Then come any symbols that
+  // were missed.
+  dropped = (@layout().delay + @missed - (@position - @start)).clamp(0, bytes.size)
   spec running = @running()
   @wire = proof_only(@wire + symbols(bytes, flags))
   @shuffler.run(edit bytes, edit flags)
-  @message = proof_only(@message + symbols(bytes[filler..], flags[filler..]))
+  @message = proof_only(@message + symbols(bytes[dropped..], flags[dropped..]))
   @position = further(@position, bytes.size)
   prove @message.size == running.before() + max(0, @position - @start - @shuffler.layout.delay)
   prove every index in old @message.size..@message.size {
@@ -204,11 +297,12 @@ fn Receiver.pass(edit self, edit bytes: [u8], edit flags: [Bool]) -> Size {
 
   if @ahead is some(mark) and mark.at == @position {
     @symbols_before += @position - @start - @layout().delay
+    @missed = 0
     @shuffler.restart(mark.next)
     @ahead = none
     @marks_passed = next_number(@marks_passed)
     @start = @position
   }
 
-  filler
+  dropped
 }

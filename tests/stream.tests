@@ -2,33 +2,7 @@
 
 import interleave { Layout, Mark, Needs, Receiver, Sender }
 import ../model { Symbols }
-
-fn send(edit sender: Sender, take message: Symbols) -> Symbols {
-  sender.send(edit message.bytes, edit message.flags)
-  message
-}
-
-fn drain(edit sender: Sender, chunk: Int) -> Symbols {
-  var wire = Symbols {}
-  loop {
-    // What's in the room beforehand mustn't reach the wire.
-    var room = model.noise(chunk)
-    count = sender.drain(edit room.bytes, edit room.flags)
-    wire.extend(room.part(0, count))
-    if count < chunk { return wire }
-  }
-}
-
-fn receive(edit receiver: Receiver, wire: Symbols, chunk: Int) -> Symbols {
-  var message = Symbols {}
-  for from in 0..wire.size() by chunk {
-    var piece = wire.part(from, min(from + chunk, wire.size()))
-    count = receiver.receive(edit piece.bytes, edit piece.flags)
-    message.extend(piece.part(0, count))
-  }
-
-  message
-}
+import ./ends { Small, Stretch, drain, letters, receive, send }
 
 test "a message of any length comes back whole, with no filler" {
   size = each(0, 1, 5, 6, 7, 100)
@@ -87,12 +61,6 @@ test "a long chunk at the buffer's end doesn't run off it" {
   expect received == message
 }
 
-// A dot stands for filler.
-fn letters(text: Str) -> Symbols {
-  bytes = text.bytes.map(letter => if letter == '.' { u8(0) } else { letter })
-  Symbols { bytes, flags: List.filled(text.size, false) }
-}
-
 test "the dealing to uneven lines doesn't restart at a codeword" {
   layout = Layout(5, :staggered(3, 1))
   var sender = Sender(layout), receiver = Receiver(layout)
@@ -117,16 +85,6 @@ test "the dealing to uneven lines starts afresh after a change" {
   expect mark.at == 11 and wire == letters("A..DB..EC..F..IG..JH..")
   receiver.follow(mark)
   expect receive(edit receiver, wire, 4) == letters("ABCDEFGHIJ")
-}
-
-type Small = Int where 1 <= it <= 12
-
-// A stretch of the stream that's sent in one layout.
-data Stretch { codeword: Small, pick: u16, codewords: Int } where 0 <= codewords <= 20
-
-fn Stretch.layout(self) -> Layout {
-  choices = model.layouts(@codeword, 5)
-  choices[Int(@pick) % choices.size]
 }
 
 test "every symbol comes back once and in order across changes" (

@@ -1,0 +1,183 @@
+// Worked examples of joining a stream at a beacon.
+
+import interleave { Beacon, Layout, Mark, Receiver }
+import ../model { Symbols }
+import ./ends { Recording, letters, receive, record }
+
+fn three_lines() -> Layout { Layout(5, :staggered(3, 1)) }
+
+fn twelve_lines() -> Layout { Layout(204, :staggered(12, 17)) }
+
+fn helix() -> Layout { Layout(3, :helical(2)) }
+
+fn dealt() -> Recording { record([(three_lines(), letters("ABCDEFGHIJKLMNO"))]) }
+
+fn changed() -> Recording {
+  record([(three_lines(), letters("ABCDEFGHIJ")), (helix(), letters("KLMNOP"))])
+}
+
+fn first_beacon(layout: Layout) -> Beacon {
+  Beacon { position: 0, layout, start: 0, marks_before: 0, symbols_before: 0, ahead: none }
+}
+
+test "a late joiner of delay lines gets the codewords that it heard whole" {
+  stream = dealt()
+  expect stream.wire == letters("A..DB.GECJHFMKI.NL..O")
+
+  (at, expected) = each(
+    (0, "ABCDEFGHIJKLMNO"),
+    (1, "FGHIJKLMNO"),
+    (6, "FGHIJKLMNO"),
+    (7, "KLMNO"),
+    (12, "KLMNO"),
+    (13, ""),
+  )
+
+  var receiver = Receiver(three_lines())
+  expect receiver.join(stream.beacons[at]) == if at == 0 { :in_step } else { :afresh }
+  expect stream.play_rest(edit receiver) == letters(expected) and receiver.progress() == 15
+}
+
+test "a late joiner's first symbol comes when it's due" {
+  stream = dealt()
+  var receiver = Receiver(three_lines())
+  expect receiver.join(stream.beacons[12]) == :afresh and receiver.progress() == 6
+  expect stream.play(edit receiver, 16) == Symbols {}
+  expect stream.play(edit receiver, 17) == letters("K")
+}
+
+test "a late joiner of blocks gets the codewords that it heard whole" {
+  layout = Layout(3, :rectangular(2))
+  stream = record([(layout, letters("ABCDEFGHIJKL"))])
+  expect stream.wire == letters("..ADBECFGJHKIL..")
+
+  (at, expected) =
+    each((2, "ABCDEFGHIJKL"), (3, "DEFGHIJKL"), (4, "GHIJKL"), (8, "GHIJKL"), (9, "JKL"), (10, ""))
+  var receiver = Receiver(layout)
+  expect receiver.join(stream.beacons[at]) == :afresh
+  expect stream.play_rest(edit receiver) == letters(expected)
+
+  // It has now reached the end of the wire, and goes back.
+  expect receiver.join(stream.beacons[3]) == :afresh
+  expect stream.play_rest(edit receiver) == letters("DEFGHIJKL")
+}
+
+test "a short last codeword is missed if an unused place of it was" {
+  stream = record([(three_lines(), letters("ABCDEFGHIJK"))])
+  expect stream.wire == letters("A..DB.GECJHF.KI..")
+
+  (at, expected) = each((12, "K"), (13, ""))
+  var receiver = Receiver(three_lines())
+  expect receiver.join(stream.beacons[at]) == :afresh
+  expect stream.play_rest(edit receiver) == letters(expected)
+}
+
+test "a joiner follows a change, whether its mark comes in the beacon or by itself" {
+  stream = changed()
+  mark = Mark { number: 0, at: 16, next: helix() }
+  expect stream.wire == letters("A..DB.GECJHF..I.K.LNMO.P") and stream.marks == [mark]
+  expect stream.beacons[13] == Beacon { ..first_beacon(three_lines()), position: 13, ahead: mark }
+
+  at = each(13, 7)
+  var receiver = Receiver(three_lines(), [helix()])
+  expect receiver.join(stream.beacons[at]) == :afresh
+  if at == 13 { expect receiver.follow(mark) fails :out_of_turn } else { receiver.follow(mark) }
+  expect stream.play_rest(edit receiver) == letters("KLMNOP") and receiver.progress() == 16
+}
+
+test "a receiver that missed a mark gets it from a beacon, and loses nothing" {
+  stream = changed()
+  var receiver = Receiver(three_lines(), [helix()]), received = stream.play(edit receiver, 13)
+  expect receiver.join(stream.beacons[13]) == :in_step
+  received.extend(stream.play_rest(edit receiver))
+  expect received == letters("ABCDEFGHIJKLMNOP")
+}
+
+test "a receiver that has read past a missed mark starts afresh in the next layout" {
+  stream = changed()
+  var receiver = Receiver(three_lines(), [helix()])
+  received = stream.play(edit receiver, 17)
+  expect received.part(0, 10) == letters("ABCDEFGHIJ")
+  expect received.size() == 11 and received.bytes[10] != 'K' and receiver.progress() == 11
+
+  beacon = stream.beacons[17]
+  expect beacon == Beacon {
+    position: 17,
+    layout: helix(),
+    start: 16,
+    marks_before: 1,
+    symbols_before: 10,
+    ahead: none,
+  }
+
+  expect receiver.join(beacon) == :afresh and receiver.progress() == 10
+  expect stream.play_rest(edit receiver) == letters("NOP")
+}
+
+test "a join before each frame costs nothing on a clean link, and mends a slip" {
+  message = model.noise(20_400)
+  stream = record([(twelve_lines(), message)])
+  times_heard = each(1, 0, 2)
+  var receiver = Receiver(twelve_lines()), received = Symbols {}
+  for from in 0..stream.wire.size() by 1000 {
+    has_slipped = from == 6000 and times_heard != 1
+    expect receiver.join(stream.beacons[from]) == if has_slipped { :afresh } else { :in_step }
+    if has_slipped { received = Symbols {} }
+
+    for place in from..min(from + 1000, stream.wire.size()) {
+      for _ in 0..if place == 5500 { times_heard } else { 1 } {
+        received.extend(receive(edit receiver, stream.wire.part(place, place + 1), 1))
+      }
+
+      if times_heard != 1 and place >= 6000 { expect (received.size() > 0) == (place >= 8364) }
+    }
+  }
+
+  expect received == message.part(if times_heard == 1 { 0 } else { 6120 }, 20_400)
+}
+
+test "a burst just after a join is spread as any other is" {
+  var stream = record([(twelve_lines(), model.filler(20_400))]), receiver = Receiver(twelve_lines())
+  stream.wire.flags[6100..6196].fill(true)
+  var received = Symbols {}
+  for from in 6000..stream.wire.size() by 1000 {
+    expect receiver.join(stream.beacons[from]) == if from == 6000 { :afresh } else { :in_step }
+    received.extend(stream.play(edit receiver, min(from + 1000, stream.wire.size())))
+  }
+
+  var flagged = List<Int>()
+  for at, is_doubted in received.flags {
+    if is_doubted { flagged.push(receiver.progress() - received.size() + at) }
+  }
+
+  expect flagged == [6120, 6132, 6144, 6156, 6168, 6180, 6192]
+}
+
+test "a very old stream is joined at once" {
+  var receiver = Receiver(twelve_lines())
+  expect receiver.join(Beacon { ..first_beacon(twelve_lines()), position: 1 << 60 }) == :afresh
+  expect receiver.progress() == (1 << 60) - 2244
+
+  var wire = model.filler(2433)
+  wire.bytes[188] = 'A'
+  expect receive(edit receiver, wire.part(0, 2432), 1000) == Symbols {}
+  expect receive(edit receiver, wire.part(2432, 2433), 1) == letters("A")
+  expect receiver.progress() == (1 << 60) + 189
+}
+
+test "a damaged beacon is refused with its reason, and changes nothing" {
+  stream = dealt()
+  var receiver = Receiver(three_lines()), received = stream.play(edit receiver, 8)
+  good = stream.beacons[8]
+  late = Beacon { ..good, position: 20, start: 16, marks_before: 1 }
+  misplaced = Mark { number: 0, at: 15, next: three_lines() }
+  expect receiver.join(Beacon { ..good, layout: twelve_lines() }) fails :no_room
+  expect receiver.join(Beacon { ..good, position: 3, start: 4 }) fails :before_start
+  expect receiver.join(Beacon { ..late, symbols_before: 17 }) fails :too_many_symbols
+  expect receiver.join(Beacon { ..good, position: (1 << 62) + 1 }) fails :too_far
+  expect receiver.join(Beacon { ..late, marks_before: (1 << 55) + 1 }) fails :too_many_marks
+  expect receiver.join(Beacon { ..good, ahead: misplaced }) fails :bad_mark(:misplaced)
+
+  received.extend(stream.play_rest(edit receiver))
+  expect received == letters("ABCDEFGHIJKLMNO")
+}
