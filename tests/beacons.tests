@@ -1,0 +1,214 @@
+// Joins streams anywhere, with true and damaged beacons, and compares each answer with a plain
+// account of the rules.
+
+import interleave { BadBeacon, BadMark, Beacon, Layout, Mark, Receiver }
+import ../model { Symbols }
+import ./ends { Small, Stretch, receive, record }
+
+// What the plain interleavers do with one symbol. It's due on hearing the place `due`, and its
+// codeword's earliest place is `opens`.
+data Fate { due: Int, opens: Int }
+
+fn fates(parts: [(Layout, Symbols)]) -> List<Fate> {
+  var found = List<Fate>(), start = 0
+  for (layout, message) in parts {
+    n = layout.codeword
+    var opens = Map<Int, Int>()
+    for place, sent in model.wire(n, layout.shape, message.size().round_up(n)) {
+      if sent is some(symbol) and not opens.has(symbol / n) { opens[symbol / n] = start + place }
+    }
+
+    for symbol in 0..message.size() {
+      found.push(Fate { due: start + symbol + layout.delay, opens: opens[symbol / n] })
+    }
+
+    start += message.size() + layout.delay
+  }
+
+  found
+}
+
+// The receiver jumps to a place, or stays where it is, and then hears some of the wire.
+data Visit { jump: u16?, places: u8 }
+
+fn check_visits(parts: [(Layout, Symbols)], visits: [Visit], chunk: Int) {
+  (stream, expected) = (record(parts), fates(parts))
+  var message = Symbols {}
+  for (_, part) in parts { message.extend(part) }
+
+  var receiver = Receiver(parts[0].0, parts.map(part => part.0)), joined_at = 0
+  for visit in visits {
+    at = if visit.jump is some(jump) { Int(jump) % stream.beacons.size } else { receiver.position }
+    beacon = stream.beacons[at]
+
+    // Marks only come in time for the next place that's heard, so some may be due right here.
+    given = stream.marks.count(mark => mark.at < receiver.position)
+    if at == receiver.position {
+      for mark in stream.marks[given..beacon.marks_before] { offer(edit receiver, mark) }
+      expect receiver.join(beacon) == :in_step
+    } else {
+      expect receiver.join(beacon) == :afresh
+      joined_at = at
+    }
+
+    end = min(at + visit.places, stream.wire.size())
+    while receiver.position < end {
+      from = receiver.position
+      for mark in stream.marks { offer(edit receiver, mark) }
+      next = stream.marks.filter(mark => mark.at > from).first()?.at else end
+      to = min(from + chunk, min(end, next))
+
+      var due = Symbols {}
+      for index, fate in expected {
+        if from <= fate.due < to and fate.opens >= joined_at {
+          due.extend(message.part(index, index + 1))
+        }
+      }
+
+      expect stream.play(edit receiver, to) == due
+      expect receiver.progress() == expected.count(fate => fate.due < to)
+      expect due == message.part(receiver.progress() - due.size(), receiver.progress())
+    }
+  }
+}
+
+// A mark that has been given already, or that it's too soon for, is refused and does no harm.
+fn offer(edit receiver: Receiver, mark: Mark) {
+  receiver.follow(mark) catch reason { expect reason is :out_of_turn | :too_soon }
+}
+
+test "a join at any place of any small layout gives just the codewords that were heard whole" {
+  n = each(1, 2, 5, 6)
+  for layout in model.layouts(n, 3) {
+    parts = [(layout, model.noise(4 * n)), (layout, model.noise(2 * n + 1, seed: 2))]
+    for at in 0..=5 * n + layout.delay {
+      check_visits(parts, [Visit { jump: u16(at), places: 255 }], chunk: 7)
+    }
+  }
+}
+
+test "any joins, across any changes, give just the codewords that were heard whole" (
+  stretches: List<Stretch>,
+  last: Stretch,
+  extra: Small,
+  visits: List<Visit>,
+  chunk: Small,
+) {
+  var parts = List<(Layout, Symbols)>()
+  for at, stretch in stretches {
+    parts.push((stretch.layout(), model.noise(stretch.codewords * stretch.codeword, seed: u64(at))))
+  }
+
+  parts.push((last.layout(), model.noise(last.codewords * last.codeword + extra)))
+  check_visits(parts, visits, chunk * chunk)
+}
+
+fn helix() -> Layout { Layout(3, :helical(2)) }
+
+fn lines() -> Layout { Layout(5, :staggered(3, 1)) }
+
+// The helix can end at 15, 18 and so on.
+fn midway() -> Beacon {
+  Beacon {
+    position: 15,
+    layout: helix(),
+    start: 10,
+    marks_before: 2,
+    symbols_before: 4,
+    ahead: none,
+  }
+}
+
+// It has heard from 12 to 15, and holds a mark at 18.
+fn receiver_midway() -> Receiver {
+  var receiver = Receiver(helix(), [lines()])
+  _ = receiver.join(Beacon { ..midway(), position: 12 })
+  _ = receive(edit receiver, model.noise(3), 3)
+  receiver.follow(Mark { number: 2, at: 18, next: lines() })
+  receiver
+}
+
+// Receivers keep histories for their proofs, so they're compared by what they go on to do.
+fn future(take receiver: Receiver) -> (Symbols, Int, Int, Layout) {
+  received = receive(edit receiver, model.noise(40), 7)
+  (received, receiver.position, receiver.progress(), receiver.layout())
+}
+
+test "a beacon that differs in any one thing starts a receiver afresh, without its mark" {
+  beacon = each(
+    Beacon { ..midway(), position: 14 },
+    Beacon { ..midway(), position: 16 },
+    Beacon { ..midway(), layout: Layout(3, :staggered(2, 1)) },
+    Beacon { ..midway(), start: 7 },
+    Beacon { ..midway(), marks_before: 1 },
+    Beacon { ..midway(), symbols_before: 3 },
+  )
+
+  var used = receiver_midway(), unused = Receiver(lines(), [helix()])
+  expect used.join(beacon) == :afresh and unused.join(beacon) == :afresh
+  expect future(used) == future(unused) and future(used).3 == beacon.layout
+}
+
+test "a receiver that's in step keeps its mark, unless the beacon has one" {
+  var receiver = receiver_midway()
+  expect receiver.join(midway()) == :in_step and future(receiver) == future(receiver_midway())
+
+  mark = Mark { number: 2, at: each(15, 18, 21), next: each(helix(), lines()) }
+  var told = Receiver(helix(), [lines()])
+  _ = told.join(Beacon { ..midway(), position: 12 })
+  _ = receive(edit told, model.noise(3), 3)
+  told.follow(mark)
+
+  expect receiver.join(Beacon { ..midway(), ahead: mark }) == :in_step
+  expect future(receiver) == future(told)
+  expect receiver.follow(mark) fails :out_of_turn
+}
+
+test "a beacon's mark is judged as by a receiver at the beacon that holds none" {
+  var receiver = each(receiver_midway(), Receiver(helix(), [lines()]))
+  before = copy receiver
+  good = Mark { number: 2, at: 21, next: helix() }
+  for (mark, reason) in [
+    (Mark { ..good, number: 1 }, BadMark.out_of_turn),
+    (Mark { ..good, number: 3 }, BadMark.out_of_turn),
+    (Mark { ..good, at: 12 }, BadMark.too_late),
+    (Mark { ..good, at: 20 }, BadMark.misplaced),
+    (Mark { ..good, next: Layout(3, :helical(1000)) }, BadMark.no_room),
+  ] {
+    expect refusal_of(edit receiver, Beacon { ..midway(), ahead: mark }) == :bad_mark(reason)
+    expect future(receiver) == future(before)
+  }
+}
+
+fn refusal_of(edit receiver: Receiver, beacon: Beacon) -> BadBeacon? {
+  _ = receiver.join(beacon) catch reason { return reason }
+  none
+}
+
+test "a beacon is refused just past each limit, and the oldest that's allowed can be run" {
+  (places, marks, most) = (1 << 62, 1 << 55, Int.max_value())
+  layout = each(helix(), lines(), Layout(2, :rectangular(3)), Layout(2, :rectangular(1)))
+  (position, start, symbols_before, marks_before) = (
+    each(0, places, places + 1, most),
+    each(0, places, places + 1, most),
+    each(0, 1, places, most),
+    each(0, marks, marks + 1, most),
+  )
+
+  var broken = List<BadBeacon>()
+  if position < start { broken.push(:before_start) }
+  if symbols_before > start { broken.push(:too_many_symbols) }
+  if position > places { broken.push(:too_far) }
+  if marks_before > marks { broken.push(:too_many_marks) }
+
+  var receiver = Receiver(layout)
+  beacon = Beacon { position, layout, start, marks_before, symbols_before, ahead: none }
+  expect refusal_of(edit receiver, beacon) == broken.first()
+  if not broken.is_empty() {
+    expect future(receiver) == future(Receiver(layout))
+  } else if position == start {
+    expect future(receiver).0 == future(Receiver(layout)).0
+  } else {
+    expect future(receiver).2 == symbols_before + position + 40 - start - layout.delay
+  }
+}
