@@ -6,5 +6,7 @@ folder=$(mktemp -d)
 trap 'rm -r "$folder"' EXIT
 
 stet test --optimized --fresh
-stet build test/large.stet -o "$folder/large"
-"$folder/large"
+for name in large patchy; do
+  stet build "test/$name.stet" -o "$folder/$name"
+  "$folder/$name"
+done
