@@ -95,12 +95,15 @@ pub fn Blocks.new(layout: Layout, depth: Count, end: End, edit buffer: [u8]) -> 
 }
 
 // Moves a new ring on, as if this much filler had gone through it.
-pub fn Blocks.skip(edit self, places: Elapsed) {
-  proved require @taken.is_empty()
+pub fn Blocks.skip(edit self, buffer: [u8], places: Elapsed) {
+  proved require @taken.is_empty(), @is_kept_in(buffer)
 
   claim never panics
-  claim @taken == fillers(places) and @order == old @order
+  claim @is_kept_in(buffer) and @taken == fillers(places) and @order == old @order
 
+  proof turn.phase_after(@order, places)
+  proof turn.wraps_twice(@block_size, @load_at, places)
+  proof turn.keep_their_distance(2 * @block_size, @store_at, @load_at, @order.lag(), places)
   @store_at = (@store_at + places) % (2 * @block_size)
   @load_at = (@load_at + places) % (2 * @block_size)
   @taken = proof_only(fillers(places))

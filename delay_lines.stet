@@ -48,6 +48,11 @@ pub spec fn DelayLines.is_kept_in(self, buffer: [u8]) -> Bool {
     and @is_held_in(buffer[cells_at..])
 }
 
+// Whether all of the queues' cells are filler.
+pub spec fn DelayLines.is_blank_in(self, buffer: [u8]) -> Bool {
+  every at in 32 * @width..32 * @width + @queued * grid.cell_size { buffer.get(at) == 0 }
+}
+
 spec fn DelayLines.is_wired_by(self, tables: [u8]) -> Bool {
   tables.size == 32 * @width
     and queues.are_wired(@lines, @queued, tables[..16 * @width], tables[16 * @width..])
@@ -88,6 +93,9 @@ pub fn DelayLines.new(layout: Layout, period: Count, end: End, edit buffer: [u8]
   claim terminates
   claim result.is_kept_in(buffer) and result.taken.is_empty()
   claim queues.carry(result.lines, result.lines.size, layout, end)
+  claim if every at in 0..buffer_size(layout, period) { (old buffer)[at] == 0 } {
+    result.is_blank_in(buffer)
+  }
 
   width = width_for(period)
   table_size = grid.table_size(width)
@@ -96,6 +104,7 @@ pub fn DelayLines.new(layout: Layout, period: Count, end: End, edit buffer: [u8]
   spec var lines = List<Queue>()
   for column in 0..width {
     invariant lines.size == column and queued >= 0
+    invariant buffer[2 * table_size..] == (old buffer)[2 * table_size..]
     invariant queued == lags.total(layout, end, width, column) + column * spare_rows
     invariant queues.carry(lines, width, layout, end) and queues.are_in_order(lines, width, queued)
     invariant if column > 0 {
@@ -129,12 +138,13 @@ pub fn DelayLines.new(layout: Layout, period: Count, end: End, edit buffer: [u8]
 }
 
 // Moves new delay lines on, as if this much filler had gone through them.
-pub fn DelayLines.skip(edit self, places: Elapsed) {
-  proved require @taken.is_empty()
+pub fn DelayLines.skip(edit self, buffer: [u8], places: Elapsed) {
+  proved require @taken.is_empty(), @is_kept_in(buffer), @is_blank_in(buffer)
 
   claim never panics
-  claim @taken == fillers(places) and @lines == old @lines
+  claim @is_kept_in(buffer) and @taken == fillers(places) and @lines == old @lines
 
+  proof queues.start_on_filler(@lines, buffer[32 * @width..], @queued, places, places % @width)
   @position = places % @width
   @taken = proof_only(fillers(places))
 }

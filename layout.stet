@@ -106,6 +106,8 @@ pub fn Layout.place(self, index: Size) -> Int {
 // in order, so those are its first ones.
 pub fn codewords_begun(running: Layout, places: Elapsed) -> Int {
   claim never panics
+  claim result == meaning.codewords_begun(running, places)
+  claim 0 <= result * running.codeword < places + running.codeword
 
   n = running.codeword
   match running.shape {

@@ -5,15 +5,17 @@
 import ./meaning
 import ./plan { Plan }
 import ./grid
+import ./proofs/joins
 import ./receiver { Receiver }
 import ./sender { Sender }
 
-// What's asked of the caller: both ends began with one layout, the receiver has been given the
-// sender's marks in time, and it hasn't read more than was sent.
+// What's asked of the caller: both ends began with one layout, or the receiver last started afresh
+// at one of the sender's beacons. It has been given the sender's marks since then in time, and it
+// hasn't read more than was sent.
 pub spec fn are_in_step(from: Sender, to: Receiver) -> Bool {
-  followed = to.plan.marks.size
+  followed = to.plan.mark_count()
   followed <= from.plan.marks.size
-    and to.plan == from.plan.up_to(followed)
+    and to.plan == from.plan.up_to(followed).since(to.plan.marks_before)
     and to.position <= from.position
     and (followed == from.plan.marks.size or to.position <= from.plan.marks[followed].at)
 }
@@ -22,40 +24,110 @@ pub spec fn are_in_step(from: Sender, to: Receiver) -> Bool {
 pub proof fn comes_back_when_due(from: Sender, to: Receiver) {
   require are_in_step(from, to)
 
-  claim to.message.size == from.plan.due(to.position) <= from.message.size
+  spec first = to.first_index()
+  claim to.progress() == from.plan.due(to.position) <= from.message.size
+  claim first >= 0 and to.message.size == max(0, to.progress() - first)
   claim every index, returned in to.message {
-    at = from.plan.place(index)
-    0 <= at < to.position and (to.wire[at] != from.wire[at] or returned == from.message[index])
+    at = from.plan.place(first + index)
+    to.joined_at <= at < to.position
+      and (to.wire[at] != from.wire[at] or returned == from.message[first + index])
+  } by {
+    joins.has_the_same_place(
+      from.plan.up_to(to.plan.mark_count()),
+      to.plan.marks_before,
+      first + index,
+    )
+    returns_what_was_heard_whole(from, to, first + index)
+    joins.begins_by_its_place(from.plan, to.joined_at, first + index)
   }
+
+  // A receiver that has heard the wire from its start loses nothing.
+  claim if to.joined_at == 0 { first == 0 }
+
+  if to.joined_at == 0 { nothing_begins_early(to.running()) }
 
   // The sender's whole message is due by its last place, which the receiver hasn't passed.
   sender.all_is_due(from)
   plan.due_never_falls(from.plan, to.position, from.last_place())
-  later_marks_wait(from.plan, to.plan.marks.size, to.position)
+  agree_on_what_is_due(from, to)
+}
+
+// Of the symbols that have fallen due, it has returned just those whose codewords have no place
+// before where it started afresh.
+pub proof fn returns_what_was_heard_whole(from: Sender, to: Receiver, index: Int) {
+  require are_in_step(from, to), 0 <= index < to.progress()
+
+  claim (index >= to.first_index()) == not from.plan.has_begun(index, to.joined_at)
+
+  known = from.plan.up_to(to.plan.mark_count())
+  agree_on_what_is_due(from, to)
+  joins.misses_what_had_begun(known, to.plan.marks_before, to.joined_at, index)
+  later_marks_begin_nothing(from.plan, to.plan.mark_count(), to.position, index, to.joined_at)
 }
 
 // On a link that does no damage, the symbols come back once each and in order. They've all come
 // back when the receiver has read all that a finished sender had to give.
 pub proof fn comes_back_in_order(from: Sender, to: Receiver) {
-  require are_in_step(from, to), to.wire.is_prefix_of(from.wire)
+  require are_in_step(from, to)
+  require every at in to.joined_at..to.position { to.wire[at] == from.wire[at] }
 
-  claim to.message.is_prefix_of(from.message)
+  spec lost = to.progress() - to.message.size
+  claim 0 <= lost <= from.message.size and to.message.is_prefix_of(from.message[lost..])
   claim if from.closure() == :finished and to.position == from.position + from.owed() {
-    to.message == from.message
+    to.message == from.message[lost..]
   }
+
+  claim if to.joined_at == 0 { lost == 0 }
 
   comes_back_when_due(from, to)
 }
 
 // The sender's next mark is only refused if the last one is still ahead, or there's no room.
 pub proof fn accepts_next_mark(from: Sender, to: Receiver) {
-  require are_in_step(from, to), to.plan.marks.size < from.plan.marks.size
+  require are_in_step(from, to), to.plan.mark_count() < from.plan.marks.size
 
-  claim if to.objection_to(from.plan.marks[to.plan.marks.size]) is some(reason) {
+  claim if to.objection_to(from.plan.marks[to.plan.mark_count()]) is some(reason) {
     reason == :no_room or (reason == :too_soon and to.position < to.plan.start())
   }
 
-  was_valid(from.plan, to.plan.marks.size + 1)
+  was_valid(from.plan, to.plan.mark_count() + 1)
+}
+
+// A sender's beacon is only refused for want of room, or for the stream's age.
+pub proof fn accepts_beacon(from: Sender, to: Receiver) {
+  claim if to.objection_to_joining(from.beacon()) is some(reason) {
+    reason is :no_room | :bad_mark(:no_room) | :too_far | :too_many_marks
+  }
+}
+
+// A receiver that's left as `join` leaves one that starts afresh is in step with the sender.
+pub proof fn starting_afresh_gets_in_step(from: Sender, to: Receiver) {
+  require to.plan == Plan.of(from.beacon()), to.position == from.beacon().position
+
+  claim are_in_step(from, to)
+
+  prove from.plan.up_to(from.plan.marks.size) == from.plan
+}
+
+// A receiver that has heard all that was sent, and passed as many marks, agrees with the beacon.
+pub proof fn stays_in_step(from: Sender, to: Receiver) {
+  require are_in_step(from, to), to.position == from.position
+  require to.running().mark_count() == from.beacon().marks_before
+
+  claim to.agrees_with(from.beacon())
+
+  // The beacon's mark leaves it knowing all of the sender's plan since it joined.
+  claim if from.beacon().ahead is some(mark) {
+    to.running().then(mark) == from.plan.since(to.plan.marks_before)
+  }
+
+  passed = to.running().mark_count()
+  was_valid(from.plan, passed)
+  prove from.plan.up_to(passed).up_to(to.plan.marks_before) == from.plan.up_to(to.plan.marks_before)
+  prove from.plan.up_to(to.plan.mark_count()).up_to(to.plan.marks_before)
+    == from.plan.up_to(to.plan.marks_before)
+  prove to.running() == from.plan.up_to(passed).since(to.plan.marks_before)
+  joins.the_rest_agrees(from.plan.up_to(passed), to.plan.marks_before)
 }
 
 // If all the damage is in one burst, a codeword whose layout survives such a burst comes back with
@@ -73,7 +145,9 @@ pub proof fn burst_can_be_mended(
 
   require are_in_step(from, to), first >= 0, (first - carrier.before()) % n == 0
   require meaning.survives(n, carrier.layout().shape, burst, strength)
-  require every at, heard in to.wire { start <= at < start + burst or heard == from.wire[at] }
+  require every at in to.joined_at..to.position {
+    start <= at < start + burst or to.wire[at] == from.wire[at]
+  }
 
   claim range_list(0, n).count(symbol => is_wrong(from, to, first + symbol)) <= strength
 
@@ -94,7 +168,7 @@ pub proof fn burst_can_be_mended(
 
 // Whether the symbol at an index has come back, and isn't the one that was sent.
 pub spec fn is_wrong(from: Sender, to: Receiver, index: Int) -> Bool {
-  to.message.get(index) is some(returned) and from.message.get(index) != returned
+  to.message.get(index - to.first_index()) is some(returned) and from.message.get(index) != returned
 }
 
 proof fn was_valid(whole: Plan, count: Int) {
@@ -104,6 +178,48 @@ proof fn was_valid(whole: Plan, count: Int) {
   claim whole.up_to(count).is_valid() and whole.up_to(count).start() <= whole.start()
 
   if count < whole.marks.size { was_valid(whole.earlier(), count) }
+}
+
+proof fn agree_on_what_is_due(from: Sender, to: Receiver) {
+  require are_in_step(from, to)
+
+  spec known = from.plan.up_to(to.plan.mark_count())
+  claim known.is_valid() and to.progress() == from.plan.due(to.position)
+  claim every index in 0..to.progress() { known.place(index) == from.plan.place(index) }
+
+  was_valid(from.plan, to.plan.mark_count())
+  later_marks_wait(from.plan, to.plan.mark_count(), to.position)
+  joins.the_same_is_due(known, to.plan.marks_before, to.position)
+}
+
+proof fn nothing_begins_early(known: Plan) {
+  require known.is_valid(), known.first_at == 0
+  decreases known.marks.size
+
+  claim known.first_after(0) == 0
+
+  if not known.marks.is_empty() { nothing_begins_early(known.earlier()) }
+}
+
+proof fn later_marks_begin_nothing(
+  whole: Plan,
+  count: Int,
+  position: Int,
+  index: Int,
+  by_then: Int,
+) {
+  require whole.is_valid(), 0 <= count <= whole.marks.size, index < whole.due(position)
+  require count == whole.marks.size or position <= whole.marks[count].at
+  decreases whole.marks.size
+
+  claim whole.up_to(count).has_begun(index, by_then) == whole.has_begun(index, by_then)
+
+  if count < whole.marks.size {
+    was_valid(whole, count + 1)
+    prove whole.earlier().up_to(count) == whole.up_to(count)
+    plan.due_never_falls(whole.earlier(), position, whole.start())
+    later_marks_begin_nothing(whole.earlier(), count, position, index, by_then)
+  }
 }
 
 // Marks that the wire hasn't passed make no difference to what's due.
@@ -130,7 +246,7 @@ proof fn codeword_is_whole(whole: Plan, first: Int) {
   spec carrier = whole.carrying(first)
   spec n = carrier.layout().codeword
 
-  require whole.is_valid(), first >= 0, (first - carrier.before()) % n == 0
+  require whole.is_valid(), first >= whole.symbols_before, (first - carrier.before()) % n == 0
   decreases whole.marks.size
 
   claim first >= carrier.before()

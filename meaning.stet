@@ -46,6 +46,29 @@ pub spec fn place_of(running: Layout, index: Int) -> Int {
   place(running.codeword, running.shape, index / running.codeword, index % running.codeword)
 }
 
+// Whether the codeword that has this number has a place among a layout's first `places`.
+pub spec fn has_begun(running: Layout, number: Int, places: Int) -> Bool {
+  any symbol in 0..running.codeword {
+    place(running.codeword, running.shape, number, symbol) < places
+  }
+}
+
+// How many codewords have. proofs/begun.stet shows that they're the first ones.
+pub spec fn codewords_begun(running: Layout, places: Int) -> Int {
+  claim result >= 0
+
+  n = running.codeword
+  if places <= 0 { return 0 }
+  match running.shape {
+    :rectangular(depth) => {
+      in_blocks = max(0, places - (depth - 1) * (n - 1))
+      in_blocks / (depth * n) * depth + min(in_blocks % (depth * n), depth)
+    }
+    :helical(_) => (places - 1) / n + 1
+    :staggered(lines, _) => (places - 1) / lines * lines / n + 1
+  }
+}
+
 // When the symbol at an index goes into one end, counted in symbols from the layout's start.
 pub spec fn enters(running: Layout, end: End, index: Int) -> Int {
   if end is :sending { index } else { place_of(running, index) }

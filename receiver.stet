@@ -7,7 +7,7 @@ import ./meaning
 import ./plan { Plan }
 import ./proved
 import ./shuffler { Shuffler }
-import ./symbol { Symbol, symbols }
+import ./symbol { Symbol, fillers, symbols }
 
 pub type BadMark = too_soon | out_of_turn | too_late | misplaced | no_room
 
@@ -62,17 +62,24 @@ pub type Receiver {
   missed: Total = 0,
   // The position of the next place on the wire.
   pub readonly position: WirePosition = 0,
-  // Its first layout and the marks that it has accepted, all that it has taken, and all that it has
+  // Where it last started afresh. The rest are since then: its first layout and the marks that it
+  // has accepted, all that it has taken, after filler for the places before, and all that it has
   // returned.
+  pub readonly joined_at: ProofOnly<WirePosition> = proof_only(0),
   pub readonly plan: ProofOnly<Plan>,
   pub readonly wire: ProofOnly<List<Symbol>> = proof_only([]),
   pub readonly message: ProofOnly<List<Symbol>> = proof_only([]),
 }
-  // It has returned just the symbols that are due, each from its place.
-  claim @plan.is_valid() and @wire.size == @position and @message.size == @plan.due(@position)
-  claim is_read_from(@message, @wire, @plan)
+  // From its first symbol on, it has returned just those that are due, each from its place.
+  claim @plan.is_valid() and @wire.size == @position
+  claim @message.size == max(0, @plan.due(@position) - @first_index())
+  claim is_read_from(@message, @first_index(), @wire, @plan)
+  claim @plan.first_at <= @joined_at <= @position
+  claim if @plan.marks.first() is some(mark) { @joined_at <= mark.at }
+  claim @missed == max(0, @first_index() - @symbols_before) and @missed <= latest_join + (1 << 56)
 
-  claim @shuffler.end is :receiving and @plan.marks.size == @marks_passed + Int(@ahead is not none)
+  claim @shuffler.end is :receiving
+    and @plan.mark_count() == @marks_passed + Int(@ahead is not none)
   claim @running().layout() == @shuffler.layout and @running().start() == @start
   claim @running().before() == @symbols_before <= @start
   claim @start <= @position and @shuffler.taken == @wire[@start..]
@@ -86,15 +93,19 @@ pub type Receiver {
   }
 
   claim every pub method { @room() == (old self).room() }
-  claim every pub method except [follow] { @plan == old @plan }
-  claim every pub method except [receive] { @wire == old @wire and @message == old @message }
+  claim every pub method except [follow, join] { @plan == old @plan }
+  claim every pub method except [join] { @joined_at == old @joined_at }
+  claim every pub method except [receive, join] { @wire == old @wire and @message == old @message }
 
-spec fn is_read_from(message: [Symbol], wire: [Symbol], route: Plan) -> Bool {
-  every index, returned in message { wire.get(route.place(index)) == returned }
+spec fn is_read_from(message: [Symbol], first: Int, wire: [Symbol], route: Plan) -> Bool {
+  every index, returned in message { wire.get(route.place(first + index)) == returned }
 }
 
+// The index in the stream of the first symbol of `message`.
+pub spec fn Receiver.first_index(self) -> Int { @running().first_after(@joined_at) }
+
 // The plan without a mark that the wire hasn't reached.
-spec fn Receiver.running(self) -> Plan {
+pub spec fn Receiver.running(self) -> Plan {
   if @ahead is none { @plan } else { @plan.earlier() }
 }
 
@@ -111,12 +122,39 @@ pub spec fn Receiver.objection_to(self, mark: Mark) -> BadMark? {
   if shuffler.buffer_size(mark.next) > @room() { :no_room } else { none }
 }
 
+// Why the receiver can't join at this beacon, if it can't.
+pub spec fn Receiver.objection_to_joining(self, beacon: Beacon) -> BadBeacon? {
+  if shuffler.buffer_size(beacon.layout) > @room() { return :no_room }
+  if beacon.position < beacon.start { return :before_start }
+  if beacon.symbols_before > beacon.start { return :too_many_symbols }
+  if beacon.position > 1 << 62 { return :too_far }
+  if beacon.marks_before > 1 << 55 { return :too_many_marks }
+
+  mark = try beacon.ahead
+  if mark.number != beacon.marks_before { return :bad_mark(:out_of_turn) }
+  if mark.at < beacon.position { return :bad_mark(:too_late) }
+  if not meaning.can_end_after(beacon.layout, mark.at - beacon.start) {
+    return :bad_mark(:misplaced)
+  }
+
+  if shuffler.buffer_size(mark.next) > @room() { :bad_mark(:no_room) } else { none }
+}
+
+// Whether a beacon agrees with the receiver on everything but the mark ahead.
+pub spec fn Receiver.agrees_with(self, beacon: Beacon) -> Bool {
+  beacon.position == @position
+    and beacon.layout == @running().layout()
+    and beacon.start == @running().start()
+    and beacon.marks_before == @running().mark_count()
+    and beacon.symbols_before == @running().before()
+}
+
 // Allocates the one buffer, with room for the first layout and for each of the later ones.
 pub fn Receiver.new(layout: Layout, later: [Layout] = []) -> Receiver {
   claim never panics
   claim terminates
   claim shuffler.is_room_for_largest(result.room(), layout, later)
-  claim result.plan == Plan { first: layout } and result.position == 0
+  claim result.plan == Plan { first: layout } and result.position == 0 and result.joined_at == 0
 
   Receiver {
     shuffler: Shuffler(layout, later, :receiving),
@@ -160,6 +198,31 @@ pub fn Receiver.join(edit self, beacon: Beacon) -> Joined fails BadBeacon {
   claim never panics
   claim terminates
   claim never allocates
+  claim succeeds == ((old self).objection_to_joining(beacon) is none)
+  claim if fails reason {
+    reason == (old self).objection_to_joining(beacon) and identical(self, old self)
+  }
+
+  claim if succeeds {
+    (result == :in_step) == (old self).agrees_with(beacon) and @position == beacon.position
+  }
+
+  // In step, it's only the mark ahead that can change.
+  claim if succeeds and result == :in_step {
+    @joined_at == old @joined_at
+      and @wire == old @wire
+      and @message == old @message
+      and @progress() == (old self).progress()
+      and if beacon.ahead is some(mark) {
+        @plan == (old self).running().then(mark)
+      } else {
+        identical(self, old self)
+      }
+  }
+
+  claim if succeeds and result == :afresh {
+    @plan == Plan.of(beacon) and @joined_at == beacon.position and @message.is_empty()
+  }
 
   if not @shuffler.has_room_for(beacon.layout) { fail :no_room }
   if beacon.position < beacon.start { fail :before_start }
@@ -175,6 +238,7 @@ pub fn Receiver.join(edit self, beacon: Beacon) -> Joined fails BadBeacon {
   is_in_step = point == Beacon { ..@point(), ahead: none }
   if not is_in_step { @start_afresh(point) }
   if beacon.ahead is some(mark) {
+    @plan = proof_only(@running())
     @ahead = none
     @accept(mark)
   }
@@ -196,6 +260,8 @@ fn Receiver.point(self) -> Beacon {
 
 // Fails if the receiver couldn't follow the mark from this point in a stream.
 fn Receiver.check_mark(self, point: Beacon, mark: Mark) fails BadMark {
+  proved require point.start <= point.position, point.marks_before <= 1 << 56
+
   if mark.number != point.marks_before + Int(point.ahead is not none) { fail :out_of_turn }
   if point.ahead is not none { fail :too_soon }
   if mark.at < point.position { fail :too_late }
@@ -206,6 +272,12 @@ fn Receiver.check_mark(self, point: Beacon, mark: Mark) fails BadMark {
 }
 
 fn Receiver.start_afresh(edit self, point: Beacon) {
+  proved require point.ahead is none, @objection_to_joining(point) is none
+
+  claim never panics
+  claim @agrees_with(point) and @ahead is none and @room() == (old self).room()
+  claim @plan == Plan.of(point) and @joined_at == point.position and @message.is_empty()
+
   elapsed = point.position - point.start
   @shuffler.restart(point.layout, elapsed)
   @ahead = none
@@ -214,14 +286,24 @@ fn Receiver.start_afresh(edit self, point: Beacon) {
   @symbols_before = point.symbols_before
   @missed = codewords_begun(point.layout, elapsed) * point.layout.codeword
   @position = point.position
+  @joined_at = proof_only(point.position)
+  @plan = proof_only(Plan.of(point))
+  @wire = proof_only(fillers(point.position))
+  @message = proof_only([])
 }
 
 // Holds a mark that has been checked, or changes layouts now if the wire has reached it.
-fn Receiver.accept(edit self, mark: Mark) {
+inline fn Receiver.accept(edit self, mark: Mark) {
+  proved require @objection_to(mark) is none
+
+  claim @plan == (old @plan).then(mark) and @position == old @position
+  claim @progress() == (old self).progress() and @room() == (old self).room()
+  claim @joined_at == old @joined_at and @wire == old @wire and @message == old @message
+
   proof plan.one_more_mark(@plan, mark)
   @plan = proof_only(@plan.then(mark))
   if mark.at == @position {
-    @symbols_before += @position - @start - @layout().delay
+    @symbols_before += @position - @start - @shuffler.layout.delay
     @missed = 0
     @shuffler.restart(mark.next)
     @marks_passed = next_number(@marks_passed)
@@ -245,7 +327,9 @@ pub fn Receiver.receive(edit self, edit bytes: [u8], edit flags: [Bool]) -> Size
 
   var count = 0, done = 0
   while done < bytes.size {
-    invariant 0 <= count <= done <= bytes.size and @plan == old @plan
+    invariant 0 <= count <= done <= bytes.size
+      and @plan == old @plan
+      and @joined_at == old @joined_at
     invariant @wire == old @wire + symbols(old bytes, old flags)[..done]
 
     // What's been returned is packed at the front, and what's still to be read is untouched.
@@ -276,27 +360,29 @@ fn Receiver.pass(edit self, edit bytes: [u8], edit flags: [Bool]) -> Size {
 
   claim never panics except [further, next_number]
   claim result <= bytes.size and @plan == old @plan and @room() == (old self).room()
-  claim @wire == old @wire + symbols(old bytes, old flags)
+  claim @joined_at == old @joined_at and @wire == old @wire + symbols(old bytes, old flags)
   claim @message == old @message + symbols(bytes[result..], flags[result..])
 
   // For as long as its delay, a new layout has only filler to give. Then come any symbols that
   // were missed.
   dropped = (@layout().delay + @missed - (@position - @start)).clamp(0, bytes.size)
   spec running = @running()
+  spec first = @first_index()
   @wire = proof_only(@wire + symbols(bytes, flags))
   @shuffler.run(edit bytes, edit flags)
   @message = proof_only(@message + symbols(bytes[dropped..], flags[dropped..]))
   @position = further(@position, bytes.size)
-  prove @message.size == running.before() + max(0, @position - @start - @shuffler.layout.delay)
+  prove @message.size
+    == max(0, running.before() + max(0, @position - @start - @shuffler.layout.delay) - first)
   prove every index in old @message.size..@message.size {
-    @wire.get(@plan.place(index)) == @message[index]
+    @wire.get(@plan.place(first + index)) == @message[index]
   } by {
-    since = index - running.before()
-    prove @plan.place(index) == @start + meaning.enters(@shuffler.layout, :receiving, since)
+    since = first + index - running.before()
+    prove @plan.place(first + index) == @start + meaning.enters(@shuffler.layout, :receiving, since)
   }
 
   if @ahead is some(mark) and mark.at == @position {
-    @symbols_before += @position - @start - @layout().delay
+    @symbols_before += @position - @start - @shuffler.layout.delay
     @missed = 0
     @shuffler.restart(mark.next)
     @ahead = none

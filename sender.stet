@@ -40,7 +40,7 @@ pub type Sender {
   pub readonly wire: ProofOnly<List<Symbol>> = proof_only([]),
 }
   // Each symbol is in its place, if the wire has got that far.
-  claim @plan.is_valid() and @wire.size == @position
+  claim @plan.is_valid() and @plan.is_whole() and @wire.size == @position
   claim every index, sent in @message {
     if 0 <= @plan.place(index) < @wire.size { @wire[@plan.place(index)] == sent }
   }
@@ -232,6 +232,9 @@ pub fn Sender.beacon(self) -> Beacon {
   claim never panics
   claim terminates
   claim never allocates
+  claim result.position == @position and result.marks_before <= @plan.marks.size
+  claim Plan.of(result) == @plan.since(result.marks_before)
+  claim (result.ahead is not none) == (@closure() == :undrained)
 
   ahead: Mark? = if @phase is :changing(mark) { mark } else { none }
   Beacon {

@@ -90,8 +90,8 @@ pub fn Shuffler.restart(edit self, layout: Layout, elapsed: Elapsed = 0) {
   @route = route_for(layout, @end, edit @buffer)
   match edit @route {
     :straight => {}
-    :blocks(route) => route.skip(elapsed)
-    :delay_lines(route) => route.skip(elapsed)
+    :blocks(route) => route.skip(@buffer, elapsed)
+    :delay_lines(route) => route.skip(@buffer, elapsed)
   }
 
   @layout = layout
@@ -104,6 +104,7 @@ fn route_for(layout: Layout, end: End, edit buffer: [u8]) -> Route {
 
   claim never panics
   claim runs(result, layout, end, buffer, [])
+  claim if result is :delay_lines(set) { set.is_blank_in(buffer) }
 
   if layout.delay == 0 { return :straight }
   match layout.shape {
