@@ -103,7 +103,6 @@ pub fn Blocks.skip(edit self, buffer: [u8], places: Elapsed) {
 
   proof turn.phase_after(@order, places)
   proof turn.wraps_twice(@block_size, @load_at, places)
-  proof turn.keep_their_distance(2 * @block_size, @store_at, @load_at, @order.lag(), places)
   @store_at = (@store_at + places) % (2 * @block_size)
   @load_at = (@load_at + places) % (2 * @block_size)
   @taken = proof_only(fillers(places))

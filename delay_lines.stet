@@ -144,7 +144,6 @@ pub fn DelayLines.skip(edit self, buffer: [u8], places: Elapsed) {
   claim never panics
   claim @is_kept_in(buffer) and @taken == fillers(places) and @lines == old @lines
 
-  proof queues.start_on_filler(@lines, buffer[32 * @width..], @queued, places, places % @width)
   @position = places % @width
   @taken = proof_only(fillers(places))
 }

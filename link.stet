@@ -105,8 +105,6 @@ pub proof fn starting_afresh_gets_in_step(from: Sender, to: Receiver) {
   require to.plan == Plan.of(from.beacon()), to.position == from.beacon().position
 
   claim are_in_step(from, to)
-
-  prove from.plan.up_to(from.plan.marks.size) == from.plan
 }
 
 // A receiver that has heard all that was sent, and passed as many marks, agrees with the beacon.
@@ -122,11 +120,7 @@ pub proof fn stays_in_step(from: Sender, to: Receiver) {
   }
 
   passed = to.running().mark_count()
-  was_valid(from.plan, passed)
   prove from.plan.up_to(passed).up_to(to.plan.marks_before) == from.plan.up_to(to.plan.marks_before)
-  prove from.plan.up_to(to.plan.mark_count()).up_to(to.plan.marks_before)
-    == from.plan.up_to(to.plan.marks_before)
-  prove to.running() == from.plan.up_to(passed).since(to.plan.marks_before)
   joins.the_rest_agrees(from.plan.up_to(passed), to.plan.marks_before)
 }
 
@@ -216,7 +210,6 @@ proof fn later_marks_begin_nothing(
 
   if count < whole.marks.size {
     was_valid(whole, count + 1)
-    prove whole.earlier().up_to(count) == whole.up_to(count)
     plan.due_never_falls(whole.earlier(), position, whole.start())
     later_marks_begin_nothing(whole.earlier(), count, position, index, by_then)
   }

@@ -13,11 +13,8 @@ pub proof fn are_the_first(running: Layout, places: Int, number: Int) {
   n = running.codeword
   symbol = earliest(running, number)
   opens = meaning.place(n, running.shape, number, symbol)
-  prove every other in 0..n { opens <= meaning.place(n, running.shape, number, other) } by {
-    is_earliest(running, number, other)
-  }
+  prove every other in 0..n { opens <= meaning.place(n, running.shape, number, other) }
 
-  is_earliest(running, number, 0)
   is_counted(running, places, number)
 }
 
@@ -26,26 +23,6 @@ spec fn earliest(running: Layout, number: Int) -> Int {
   :staggered(lines, _) = running.shape else return 0
   past = number * running.codeword % lines
   if past == 0 { 0 } else { lines - past }
-}
-
-proof fn is_earliest(running: Layout, number: Int, other: Int) {
-  spec n = running.codeword
-  spec symbol = earliest(running, number)
-
-  require number >= 0, 0 <= other < n
-
-  claim 0 <= symbol < n
-  claim meaning.place(n, running.shape, number, symbol)
-    <= meaning.place(n, running.shape, number, other)
-
-  if running.shape is :staggered(lines, step) {
-    first = number * n
-    digits(lines, first + symbol, first / lines + Int(symbol > 0), 0)
-    if other < symbol {
-      digits(lines, first + other, first / lines, first % lines + other)
-      prove (first + other) % lines * step * lines >= lines
-    }
-  }
 }
 
 proof fn is_counted(running: Layout, places: Int, number: Int) {
@@ -62,9 +39,6 @@ proof fn is_counted(running: Layout, places: Int, number: Int) {
     :staggered(lines, _) => {
       (first, symbol) = (number * n, earliest(running, number))
       digits(lines, first + symbol, first / lines + Int(symbol > 0), 0)
-      if places > 0 {
-        prove (first + symbol < places) == (first <= (places - 1) / lines * lines)
-      }
     }
   }
 }
@@ -74,8 +48,4 @@ proof fn in_blocks(n: Count, depth: Count, places: Int, number: Int) {
 
   claim (number / depth * depth * n + number % depth < places)
     == (number < places / (depth * n) * depth + min(places % (depth * n), depth))
-
-  (block, reached) = (number / depth, places / (depth * n))
-  prove if block < reached { block * depth * n + depth <= reached * depth * n }
-  prove if block > reached { block * depth * n >= reached * depth * n + depth * n }
 }

@@ -26,7 +26,6 @@ pub proof fn the_same_is_due(whole: Plan, count: Int, position: Int) {
 
   claim whole.since(count).due(position) == whole.due(position)
 
-  the_rest_agrees(whole, count)
   if count < whole.marks.size {
     one_mark_less(whole, count)
     the_same_is_due(whole.earlier(), count, position)
@@ -61,12 +60,7 @@ pub proof fn misses_what_had_begun(whole: Plan, count: Int, position: Int, index
     n = whole.layout().codeword
     number = (index - whole.before()) / n
     begun.are_the_first(whole.layout(), position - whole.start(), number)
-    if count < whole.marks.size {
-      the_rest_agrees(whole, count + 1)
-    } else {
-      count_begun = meaning.codewords_begun(whole.layout(), position - whole.start())
-      prove (number < count_begun) == (index - whole.before() < count_begun * n)
-    }
+    if count < whole.marks.size { the_rest_agrees(whole, count + 1) }
   } else if count < whole.marks.size {
     one_mark_less(whole, count)
     misses_what_had_begun(whole.earlier(), count, position, index)
@@ -91,6 +85,4 @@ proof fn one_mark_less(whole: Plan, count: Int) {
   require 0 <= count < whole.marks.size
 
   claim whole.since(count).earlier() == whole.earlier().since(count)
-
-  prove whole.earlier().up_to(count) == whole.up_to(count)
 }

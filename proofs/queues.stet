@@ -4,7 +4,7 @@ import ../grid { cell_size, digits, holds_symbol, offset_for }
 import ../layout { End, Layout }
 import ../meaning
 import ../proved
-import ../symbol { Symbol, fillers, symbol_at, symbols }
+import ../symbol { Symbol, symbol_at, symbols }
 
 // A symbol goes in at one column of the grid, and comes out at another `lag` rows later. The one
 // that comes out in row 0 is in the cell `back`.
@@ -116,23 +116,6 @@ pub proof fn start_empty(queues: [Queue], cells: [u8], queued: Int) {
   require are_in_order(queues, queues.size, queued)
 
   claim hold(queues, cells, [], 0, 0)
-}
-
-pub proof fn start_on_filler(queues: [Queue], cells: [u8], queued: Int, count: Int, position: Int) {
-  require are_in_order(queues, queues.size, queued), 0 <= position < queues.size, position <= count
-  require queued * cell_size <= cells.size, every at in 0..queued * cell_size { cells[at] == 0 }
-
-  claim hold(queues, cells, fillers(count), position, position)
-
-  width = queues.size
-  prove every queue in queues {
-    every row in passed(width, position, queue.out_of)
-        ..passed(width, position, queue.into) + queue.lag {
-      has_row(queue, width, cells, fillers(count), count - position, row)
-    }
-  } by {
-    row_is_before(width, position, row - queue.lag, queue.into)
-  }
 }
 
 // Returns which queue the symbol at a position goes into.

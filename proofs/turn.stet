@@ -64,15 +64,6 @@ pub proof fn phase_after(turn: Turn, time: Int) {
   require time >= 0
 
   claim turn.phase(time) == (turn.phase(0) + time) % turn.size()
-
-  at_first = 2 * turn.size() - turn.first - turn.lag()
-  rest = turn.phase(0) + time
-  digits(
-    turn.size(),
-    at_first + time,
-    at_first / turn.size() + rest / turn.size(),
-    rest % turn.size(),
-  )
 }
 
 // Moving round a ring of two blocks moves round each block too.
@@ -82,26 +73,6 @@ pub proof fn wraps_twice(size: Int, at: Int, more: Int) {
   spec moved = (at + more) % (2 * size)
   claim ((if at < size { at } else { at - size }) + more) % size
     == if moved < size { moved } else { moved - size }
-
-  (was_second, is_second) = (Int(at >= size), Int(moved >= size))
-  digits(
-    size,
-    at - was_second * size + more,
-    2 * ((at + more) / (2 * size)) + is_second - was_second,
-    moved - is_second * size,
-  )
-}
-
-pub proof fn keep_their_distance(ring: Int, front: Int, back: Int, lag: Int, more: Int) {
-  require 0 <= front < ring, 0 <= back < ring, 0 <= lag < ring, more >= 0
-  require front - back == lag or front - back == lag - ring
-
-  spec distance = (front + more) % ring - (back + more) % ring
-  claim distance == lag or distance == lag - ring
-
-  ahead = (back + more) % ring + lag
-  wraps = Int(ahead >= ring)
-  digits(ring, front + more, (back + more) / ring + wraps - Int(front < back), ahead - wraps * ring)
 }
 
 proof fn turns_block(turn: Turn, block: Int, row: Int, column: Int) {
