@@ -1,12 +1,12 @@
 # Notes
 
 ## Open questions about the spec
-None.
+- May a program that names every reason for a refusal need an edit? The memory limit is to need none from programs that leave it out, but it's also to be one of the needs and to have a reason of its own. Stet makes a `match` with no `else` name each case of `Refusal`, and a pattern with no `..` name each field of `Needs`. For now, such a program has to add the new name, and the compiler shows where. Avoiding that would take a second `design`, with its own types.
 
 ## Rules that must always hold
 1. Whatever the sizes of my chunks, every symbol I send comes back once, in order and with its doubt flag, even across a layout change. A receiver that starts afresh at a beacon keeps rule 8 from there on instead.
 2. No burst within the length that I stated damages more symbols of one codeword than my code can mend, wherever it lands and whichever line the codeword starts on, even on a layout change.
-3. For codewords of up to 65,536, I get the qualifying layout with the least delay, uneven lines included, and I'm refused only if none is within my delay limit.
+3. For codewords of up to 65,536, I get the qualifying layout with the least delay, uneven lines included, and I'm refused only if none is within both my delay limit and any memory limit.
 4. A symbol comes back after exactly the delay that its layout states.
 5. Once a sender or a receiver is made, it takes no more memory.
 6. A call that's refused changes nothing.
@@ -14,11 +14,14 @@ None.
 8. After starting afresh, I get exactly what a receiver that heard everything would give, from the first codeword that I heard whole. I never get filler or a stale symbol.
 9. Giving beacons to a receiver that's in step never costs me a symbol.
 10. Beacons and joins take no memory and never panic, and a refused join changes nothing.
+11. I'm never given a layout whose buffer is over my memory limit.
+12. Without a memory limit, no layout is ruled out for its buffer, however large, and I'm never refused for memory.
 
 ## Other rules
 - The delay limit covers both ends: it's the time from entering the sender to leaving the receiver, counted in symbols.
 - The caller carries each mark and beacon, by its own framing or control channel. A mark among the symbols could be destroyed by a burst, or be imitated by data.
 - A codeword's length is judged before any other need, so one that's too long is refused as such even if the code mends nothing, or needs no spreading.
+- A request is refused for memory only if it would be met without its memory limit. Any other refusal has the reason that it would have without that limit.
 - If layouts tie for the least delay, rectangular is chosen before helical, and helical before staggered. Among staggered ones, the one with the fewest lines is chosen.
 - If the code can mend the burst with no spreading, the choice is `:rectangular(1)`, which has no delay and no buffer.
 - Filler is a zero byte that isn't in doubt. Damage to it is ignored.
