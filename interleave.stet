@@ -20,6 +20,7 @@ pub type Shape = layout.Shape
 pub type BadShape = layout.BadShape
 pub type Layout = layout.Layout
 pub type Needs = search.Needs
+pub type ByteCount = search.ByteCount
 pub type Sender = sender.Sender
 pub type SendError = sender.SendError
 pub type Receiver = receiver.Receiver
@@ -38,7 +39,7 @@ pub type Symbol = symbol.Symbol
 // The search takes time in proportion to the codeword's length, or a little more.
 const longest_codeword = 65_536
 
-pub type Refusal = codeword_too_long | no_strength | over_delay_limit
+pub type Refusal = codeword_too_long | no_strength | over_delay_limit | over_memory_limit
 
 Refusal is Shown {
   fn text(self) -> Text {
@@ -46,6 +47,7 @@ Refusal is Shown {
       :codeword_too_long => "a layout for codewords of over 65,536 symbols has to be made by hand"
       :no_strength => "a code that mends nothing can't survive a burst, whatever the layout"
       :over_delay_limit => "no layout spreads such a burst thinly enough within the delay limit"
+      :over_memory_limit => "every layout that meets the other needs is over the memory limit"
     }
   }
 }
@@ -79,7 +81,7 @@ pub fn design(needs: Needs) -> Layout fails Refusal {
     succeeds and result.shape == :rectangular(1)
   }
 
-  // Every other refusal is :over_delay_limit.
+  // Every other refusal is for one of the limits.
   claim (fails :no_strength)
     == (not meaning.is_too_long(needs) and needs.strength == 0 and needs.burst > 0)
 
@@ -92,7 +94,14 @@ pub fn design(needs: Needs) -> Layout fails Refusal {
   // This comes first, so that a codeword that's too long is always refused as such.
   candidates = compare(needs)
   if needs.strength == 0 and needs.burst > 0 { fail :no_strength }
-  candidates.min_by(candidate => candidate.delay) else fail :over_delay_limit
+  if candidates.min_by(candidate => candidate.delay) is some(best) { return best }
+
+  // Memory is only to blame if the request would be met without that limit.
+  if needs.memory_limit is none or compare(Needs { ..needs, memory_limit: none }).is_empty() {
+    fail :over_delay_limit
+  }
+
+  fail :over_memory_limit
 }
 
 // Returns the best rectangular, helical and staggered layouts, in that order. A family is left out

@@ -90,6 +90,64 @@ test "the longest codeword that's allowed is judged by its other needs" {
   expect design(Needs { ..needs, strength: 5, burst: 5, delay_limit: 0 }).shape == :rectangular(1)
 }
 
+test "a layout that's over the memory limit is neither chosen nor listed" {
+  needs = Needs { codeword: 255, strength: 16, burst: 32, delay_limit: 3000 }
+  expect design(needs).shape == :helical(2) and design(needs).delay == 254
+
+  tight = Needs { ..needs, memory_limit: 8192 }
+  chosen = design(tight)
+  expect chosen.shape == :staggered(2, 128) and chosen.delay == 256 and buffer_size(chosen) == 4906
+  expect compared(tight) == [(:rectangular(2), 508), (:staggered(2, 128), 256)]
+}
+
+test "a layout that needs exactly the memory limit fits" {
+  needs = Needs { codeword: 255, strength: 16, burst: 32, delay_limit: 3000 }
+  expect design(Needs { ..needs, memory_limit: 24_464 }).shape == :helical(2)
+  expect design(Needs { ..needs, memory_limit: 24_463 }).shape == :staggered(2, 128)
+}
+
+test "a rectangle wins when nothing else fits, if its delay is allowed" {
+  needs = Needs { codeword: 31, strength: 3, burst: 12, delay_limit: 1000 }
+  expect design(needs).shape == :helical(4)
+
+  tight = Needs { ..needs, memory_limit: 1024 }
+  chosen = design(tight)
+  expect chosen.shape == :rectangular(4) and chosen.delay == 180 and buffer_size(chosen) == 992
+  expect compare(tight) == [chosen]
+  expect design(Needs { ..tight, delay_limit: 179 }) fails :over_memory_limit
+}
+
+test "a request is only refused for memory if it would be met without that limit" {
+  needs = Needs { codeword: 204, strength: 8, burst: 96, delay_limit: 3000, memory_limit: 4096 }
+  expect design(Needs { ..needs, memory_limit: 7390 }).shape == :staggered(12, 17)
+  expect design(needs) fails :over_memory_limit
+  expect compare(needs) == []
+  expect design(Needs { ..needs, delay_limit: 2000 }) fails :over_delay_limit
+}
+
+test "a memory limit of 0 allows only layouts with no delay" {
+  needs = Needs { codeword: 255, strength: 16, burst: 16, delay_limit: 0, memory_limit: 0 }
+  expect design(needs).shape == :rectangular(1)
+  expect design(Needs { ..needs, burst: 17, delay_limit: 3000 }) fails :over_memory_limit
+}
+
+test "a code that mends nothing, or is too long, is refused as such whatever the memory" {
+  needs = Needs { codeword: 255, strength: 0, burst: 1, delay_limit: 3000, memory_limit: 0 }
+  expect design(needs) fails :no_strength
+
+  too_long = Needs { codeword: 65_537, strength: 1, burst: 1, delay_limit: 0, memory_limit: 0 }
+  expect design(too_long) fails :codeword_too_long
+  expect compare(too_long) fails :codeword_too_long
+}
+
+test "the largest buffers can be given as a memory limit" {
+  needs = Needs { codeword: 2, strength: 1, burst: no_limit, delay_limit: no_limit }
+  size = buffer_size(design(needs))
+  expect size > no_limit
+  expect design(Needs { ..needs, memory_limit: size }) == design(needs)
+  expect design(Needs { ..needs, memory_limit: size - 1 }) fails :over_memory_limit
+}
+
 fn family(shape: Shape) -> Int {
   match shape {
     :rectangular(_) => 0

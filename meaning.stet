@@ -2,6 +2,7 @@
 
 import ./layout { Count, End, Layout, Shape }
 import ./search { Needs }
+import ./shuffler { buffer_size }
 
 // Whether a shape is one of the package's layouts for codewords of this length.
 pub spec fn suits(codeword: Int, shape: Shape) -> Bool {
@@ -100,10 +101,21 @@ pub spec fn survives(codeword: Int, shape: Shape, burst: Int, strength: Int) -> 
   }
 }
 
-pub spec fn qualifies(needs: Needs, shape: Shape) -> Bool {
+// Whether the buffer that the package reports for a shape is within the memory limit, if any.
+pub spec fn fits(needs: Needs, shape: Shape) -> Bool {
+  limit = needs.memory_limit else return true
+  made = Layout(needs.codeword, shape) catch _ { return false }
+  buffer_size(made) <= limit
+}
+
+pub spec fn is_within_limits(needs: Needs, shape: Shape) -> Bool {
   suits(needs.codeword, shape)
     and delay(needs.codeword, shape) <= needs.delay_limit
-    and survives(needs.codeword, shape, needs.burst, needs.strength)
+    and fits(needs, shape)
+}
+
+pub spec fn qualifies(needs: Needs, shape: Shape) -> Bool {
+  is_within_limits(needs, shape) and survives(needs.codeword, shape, needs.burst, needs.strength)
 }
 
 pub spec fn is_too_long(needs: Needs) -> Bool { needs.codeword > 65_536 }

@@ -4,8 +4,12 @@ import ./layout { Count, Layout, Shape }
 import ./meaning { is_as_good, is_sound, qualifies }
 import ./proofs/gaps
 import ./proofs/steps
+import ./shuffler { buffer_size }
 
-// All four are counted in symbols.
+// This isn't a Size, since the buffer for a very long delay is more than one can hold.
+pub type ByteCount = Int where it >= 0
+
+// All but the memory limit are counted in symbols.
 pub data Needs {
   // The length of a codeword.
   codeword: Count,
@@ -15,6 +19,8 @@ pub data Needs {
   burst: Size,
   // The longest that a symbol may take through the sender and the receiver together.
   delay_limit: Size,
+  // The most that the buffer at one end may take, as `buffer_size` measures it.
+  memory_limit: ByteCount? = none,
 }
 
 pub fn best_rectangular(needs: Needs) -> Layout? {
@@ -23,7 +29,7 @@ pub fn best_rectangular(needs: Needs) -> Layout? {
   claim every depth: Count { is_as_good(result, needs, :rectangular(depth)) }
 
   proof deep_enough(needs)
-  within(needs.delay_limit, needs.codeword, :rectangular(try least_depth(needs)))
+  within_limits(needs, :rectangular(try least_depth(needs)))
 }
 
 pub fn best_helical(needs: Needs) -> Layout? {
@@ -44,7 +50,7 @@ pub fn best_helical(needs: Needs) -> Layout? {
     depth = try Count.of(depth + 1)
   }
 
-  within(needs.delay_limit, needs.codeword, :helical(depth))
+  within_limits(needs, :helical(depth))
 }
 
 pub fn best_staggered(needs: Needs) -> Layout? {
@@ -55,11 +61,10 @@ pub fn best_staggered(needs: Needs) -> Layout? {
   }
 
   proof deep_enough(needs)
-  if needs_no_spreading(needs) {
-    return within(needs.delay_limit, needs.codeword, :staggered(1, 1))
-  }
+  if needs_no_spreading(needs) { return within_limits(needs, :staggered(1, 1)) }
 
   // The fewest lines that will do are usually near the best, and their delay rules out most others.
+  // A buffer rules out no others, since more lines can take less memory for a longer delay.
   var best: Layout? = none
   for lines in 2..needs.codeword + 1 {
     invariant is_sound(best, needs)
@@ -109,7 +114,7 @@ fn least_step(needs: Needs, lines: Count, limit: Size) -> Layout? {
   }
 
   proof steps_are_ordered(needs, lines, limit)
-  var too_short = 0, enough = try Count.of(limit / lines / (lines - 1))
+  var too_short = 0, enough = try longest_step(needs, lines, limit)
   var best = try surviving(needs, :staggered(lines, enough))
   while too_short + 1 < enough {
     invariant 0 <= too_short < enough <= limit / lines / (lines - 1)
@@ -130,22 +135,43 @@ fn least_step(needs: Needs, lines: Count, limit: Size) -> Layout? {
   best
 }
 
+// Returns the longest step that keeps this many lines within a delay, and within the memory limit.
+fn longest_step(needs: Needs, lines: Count, limit: Size) -> Count? {
+  require 2 <= lines <= needs.codeword, limit <= needs.delay_limit
+
+  longest = limit / lines / (lines - 1)
+  if needs.memory_limit is none { return Count.of(longest) }
+
+  // A longer step never takes less memory.
+  var fitting = 0, too_long = longest + 1
+  while fitting + 1 < too_long {
+    step = (fitting + too_long) / 2
+    if within_limits(needs, :staggered(lines, step)) is none {
+      too_long = step
+    } else {
+      fitting = step
+    }
+  }
+
+  Count.of(fitting)
+}
+
 fn surviving(needs: Needs, shape: Shape) -> Layout? {
   claim (result is not none) == qualifies(needs, shape)
   claim if result is some(found) { found.codeword == needs.codeword and found.shape == shape }
 
-  layout = try within(needs.delay_limit, needs.codeword, shape)
+  layout = try within_limits(needs, shape)
   if layout.survives(needs.burst, needs.strength) { layout } else { none }
 }
 
-// Returns none if there's no such layout, or if its delay is over the limit.
-fn within(limit: Size, codeword: Count, shape: Shape) -> Layout? {
-  claim (result is not none)
-    == (meaning.suits(codeword, shape) and meaning.delay(codeword, shape) <= limit)
-  claim if result is some(found) { found.codeword == codeword and found.shape == shape }
+// Returns none if there's no such layout, or if its delay or its buffer is over the limit.
+fn within_limits(needs: Needs, shape: Shape) -> Layout? {
+  claim (result is not none) == meaning.is_within_limits(needs, shape)
+  claim if result is some(found) { found.codeword == needs.codeword and found.shape == shape }
 
-  layout = Layout(codeword, shape) catch _ { return none }
-  if layout.delay <= limit { layout } else { none }
+  layout = Layout(needs.codeword, shape) catch _ { return none }
+  if needs.memory_limit is some(limit) and buffer_size(layout) > limit { return none }
+  if layout.delay <= needs.delay_limit { layout } else { none }
 }
 
 spec fn is_deep_enough(needs: Needs, depth: Int) -> Bool {
