@@ -140,6 +140,16 @@ test "a code that mends nothing, or is too long, is refused as such whatever the
   expect compare(too_long) fails :codeword_too_long
 }
 
+test "if a family's quickest layout doesn't fit, one with more lines or fewer may" {
+  needs = Needs { codeword: 24, strength: 4, burst: 20, delay_limit: 120 }
+  expect compared(needs).last() == (:staggered(5, 5), 100)
+  expect compared(Needs { ..needs, memory_limit: 4899 }).last() == (:staggered(6, 4), 120)
+
+  other = Needs { codeword: 31, strength: 2, burst: 56, delay_limit: 1000 }
+  expect compared(other).last() == (:staggered(31, 1), 930)
+  expect compared(Needs { ..other, memory_limit: 7069 }).last() == (:staggered(16, 4), 960)
+}
+
 test "the largest buffers can be given as a memory limit" {
   needs = Needs { codeword: 2, strength: 1, burst: no_limit, delay_limit: no_limit }
   size = buffer_size(design(needs))
@@ -160,9 +170,30 @@ fn lines_of(shape: Shape) -> Int {
   if shape is :staggered(lines, _) { lines } else { 0 }
 }
 
+// Checks both answers to a request, given all the layouts that meet it but for its memory limit.
+fn expect_best_of(otherwise_fine: [Layout], needs: Needs) {
+  var qualifying = otherwise_fine.filter(tried => {
+    if needs.memory_limit is some(limit) { buffer_size(tried) <= limit } else { true }
+  })
+
+  qualifying.sort_by(tried => (tried.delay, family(tried.shape), lines_of(tried.shape)))
+  expect compare(needs) == [0, 1, 2].filter_map(wanted => {
+    qualifying.filter(tried => family(tried.shape) == wanted).first()
+  })
+
+  if qualifying.first() is some(best) {
+    expect design(needs) == best
+  } else if not otherwise_fine.is_empty() {
+    expect design(needs) fails :over_memory_limit
+  } else if needs.strength == 0 {
+    expect design(needs) fails :no_strength
+  } else {
+    expect design(needs) fails :over_delay_limit
+  }
+}
+
 test "the choice is the one that trying every plain interleaver makes" {
-  limit = 48
-  codeword = each(1..=12)
+  (codeword, limit) = (each(1..=12), each(48, 72))
 
   // A depth or a step of more than limit + 1 is over the limit, or else it moves nothing.
   layouts = model.layouts(codeword, limit + 1).filter(tried => tried.delay <= limit)
@@ -178,18 +209,18 @@ test "the choice is the one that trying every plain interleaver makes" {
       }
 
       needs = Needs { codeword, strength, burst, delay_limit: limit }
-      qualifying.sort_by(tried => (tried.delay, family(tried.shape), lines_of(tried.shape)))
-      expect compare(needs) == [0, 1, 2].filter_map(wanted => {
-        qualifying.filter(tried => family(tried.shape) == wanted).first()
-      })
+      expect_best_of(qualifying, needs)
 
-      if qualifying.first() is some(best) {
-        expect design(needs) == best
-      } else if strength == 0 {
-        expect design(needs) fails :no_strength
-      } else {
-        expect design(needs) fails :over_delay_limit
+      // Each memory limit just fits the largest layout that's listed, and then just rules it out.
+      var memory_limit = 1 << 20
+      while memory_limit >= 0 {
+        tight = Needs { ..needs, memory_limit }
+        expect_best_of(qualifying, tight)
+        largest = compare(tight).map(found => buffer_size(found)).max() else break
+        memory_limit = min(largest, memory_limit - 1)
       }
+
+      expect_best_of(qualifying, Needs { ..needs, memory_limit: 0 })
     }
   }
 }
