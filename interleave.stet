@@ -76,17 +76,31 @@ pub fn design(needs: Needs) -> Layout fails Refusal {
     if meaning.is_candidate(needs, rival) { succeeds and meaning.comes_first(result, rival) }
   }
 
+  claim if succeeds and needs.memory_limit is some(limit) { buffer_size(result) <= limit }
+
   // A code that needs no help gets no delay and no buffer.
   claim if not meaning.is_too_long(needs) and min(needs.burst, needs.codeword) <= needs.strength {
     succeeds and result.shape == :rectangular(1)
   }
 
-  // Every other refusal is for one of the limits.
+  // A refusal is for memory exactly when the other needs could be met.
+  spec other_needs = Needs { ..needs, memory_limit: none }
+  claim every rival: Shape {
+    if meaning.is_candidate(other_needs, rival) { succeeds or fails :over_memory_limit }
+  }
+
+  claim if fails :over_memory_limit {
+    any rival: Shape { meaning.is_candidate(other_needs, rival) }
+  }
+
+  // Every other refusal is :over_delay_limit.
   claim (fails :no_strength)
     == (not meaning.is_too_long(needs) and needs.strength == 0 and needs.burst > 0)
 
   prove every rival: Shape {
-    if needs.strength == 0 and needs.burst > 0 { not meaning.qualifies(needs, rival) }
+    if needs.strength == 0 and needs.burst > 0 {
+      not meaning.survives(needs.codeword, rival, needs.burst, needs.strength)
+    }
   } by {
     gaps.some_damage(needs.codeword, rival, needs.burst)
   }
@@ -116,6 +130,10 @@ pub fn compare(needs: Needs) -> List<Layout> fails Refusal {
 
   claim if succeeds {
     every found in result { meaning.is_sound(found, needs) }
+  }
+
+  claim if succeeds and needs.memory_limit is some(limit) {
+    every found in result { buffer_size(found) <= limit }
   }
 
   claim if succeeds {

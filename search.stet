@@ -29,6 +29,7 @@ pub fn best_rectangular(needs: Needs) -> Layout? {
   claim every depth: Count { is_as_good(result, needs, :rectangular(depth)) }
 
   proof deep_enough(needs)
+  proof less_still_fits(needs)
   within_limits(needs, :rectangular(try least_depth(needs)))
 }
 
@@ -38,6 +39,7 @@ pub fn best_helical(needs: Needs) -> Layout? {
   claim every depth: Count { is_as_good(result, needs, :helical(depth)) }
 
   proof deep_enough(needs)
+  proof less_still_fits(needs)
   var depth = try least_depth(needs)
   while depth.gcd(needs.codeword) != 1 {
     invariant is_deep_enough(needs, depth)
@@ -139,12 +141,28 @@ fn least_step(needs: Needs, lines: Count, limit: Size) -> Layout? {
 fn longest_step(needs: Needs, lines: Count, limit: Size) -> Count? {
   require 2 <= lines <= needs.codeword, limit <= needs.delay_limit
 
+  claim every step: Count {
+    (result is some(found) and step <= found)
+      == (step <= limit / lines / (lines - 1) and meaning.fits(needs, :staggered(lines, step)))
+  }
+
+  proof steps_are_ordered(needs, lines, limit)
+  proof less_still_fits(needs)
   longest = limit / lines / (lines - 1)
   if needs.memory_limit is none { return Count.of(longest) }
 
   // A longer step never takes less memory.
   var fitting = 0, too_long = longest + 1
   while fitting + 1 < too_long {
+    invariant 0 <= fitting < too_long <= longest + 1
+    invariant every less: Count {
+      if less <= fitting { meaning.fits(needs, :staggered(lines, less)) }
+    }
+
+    invariant every more: Count {
+      if too_long <= more <= longest { not meaning.fits(needs, :staggered(lines, more)) }
+    }
+
     step = (fitting + too_long) / 2
     if within_limits(needs, :staggered(lines, step)) is none {
       too_long = step
@@ -200,6 +218,29 @@ proof fn deep_enough(needs: Needs) {
     survives(needs, :staggered(1, step)) == is_deep_enough(needs, 1)
   } by {
     gaps.evenly_spaced(needs.codeword, :staggered(1, step), 1, needs.burst, needs.strength)
+  }
+}
+
+// A smaller depth, or a shorter step on the same lines, never takes more memory.
+proof fn less_still_fits(needs: Needs) {
+  claim every depth: Count, less: Count {
+    if less <= depth and meaning.fits(needs, :rectangular(depth)) {
+      meaning.fits(needs, :rectangular(less))
+    }
+  }
+
+  claim every depth: Count, less: Count {
+    if less <= depth
+        and meaning.fits(needs, :helical(depth))
+        and meaning.suits(needs.codeword, :helical(less)) {
+      meaning.fits(needs, :helical(less))
+    }
+  }
+
+  claim every lines: Count, step: Count, less: Count {
+    if less <= step and meaning.fits(needs, :staggered(lines, step)) {
+      meaning.fits(needs, :staggered(lines, less))
+    }
   }
 }
 
