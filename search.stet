@@ -42,7 +42,6 @@ pub fn best_helical(needs: Needs) -> Layout? {
   proof less_still_fits(needs)
   var depth = try least_depth(needs)
   while depth.gcd(needs.codeword) != 1 {
-    invariant is_deep_enough(needs, depth)
     invariant every less: Count {
       if less < depth { not qualifies(needs, :helical(less)) }
     }
@@ -146,7 +145,6 @@ fn longest_step(needs: Needs, lines: Count, limit: Size) -> Count? {
       == (step <= limit / lines / (lines - 1) and meaning.fits(needs, :staggered(lines, step)))
   }
 
-  proof steps_are_ordered(needs, lines, limit)
   proof less_still_fits(needs)
   longest = limit / lines / (lines - 1)
   if needs.memory_limit is none { return Count.of(longest) }

@@ -26,10 +26,7 @@ pub proof fn the_same_is_due(whole: Plan, count: Int, position: Int) {
 
   claim whole.since(count).due(position) == whole.due(position)
 
-  if count < whole.marks.size {
-    one_mark_less(whole, count)
-    the_same_is_due(whole.earlier(), count, position)
-  }
+  if count < whole.marks.size { the_same_is_due(whole.earlier(), count, position) }
 }
 
 pub proof fn has_the_same_place(whole: Plan, count: Int, index: Int) {
