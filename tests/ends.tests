@@ -88,3 +88,14 @@ pub fn Recording.play(self, edit receiver: Receiver, to: Int) -> Symbols {
 pub fn Recording.play_rest(self, edit receiver: Receiver) -> Symbols {
   @play(edit receiver, @wire.size())
 }
+
+// A piece of the wire, which travels with the beacon for its first place.
+pub data Frame { from: Int, to: Int }
+
+// Cuts the wire into frames that begin at these places.
+pub fn Recording.frames(self, starts: [Int]) -> List<Frame> {
+  List.filled_by(starts.size, at => Frame {
+    from: starts[at],
+    to: starts.get(at + 1) else @wire.size(),
+  })
+}

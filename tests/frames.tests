@@ -1,0 +1,55 @@
+// Worked examples of a receiver that joins before each frame, on a link that mistreats frames.
+
+import interleave { Layout, Receiver }
+import ../model { Symbols }
+import ./ends { Frame, Recording, record }
+
+// Where the joins were that started afresh, and each run of symbols that came back, as the numbers
+// of its first and last.
+data Outcome { afresh: List<Int> = [], runs: List<(Int, Int)> = [] }
+
+// Joins before each frame, and expects each symbol that comes back to be the message's.
+fn listen(
+  edit receiver: Receiver,
+  stream: Recording,
+  message: Symbols,
+  frames: [Frame],
+) -> Outcome {
+  var outcome = Outcome {}
+  for frame in frames {
+    joined = receiver.join(stream.beacons[frame.from])
+    if joined == :afresh { outcome.afresh.push(frame.from) }
+
+    received = stream.play(edit receiver, frame.to)
+    if received.size() == 0 { continue }
+    (first, end) = (receiver.progress() - received.size(), receiver.progress())
+    expect received == message.part(first, end)
+    if edit outcome.runs.last() is some(run) and run.1 == first - 1 {
+      run.1 = end - 1
+    } else {
+      outcome.runs.push((first, end - 1))
+    }
+  }
+
+  outcome
+}
+
+fn shallow() -> Layout { Layout(255, :helical(2)) }
+
+fn deep() -> Layout { Layout(255, :helical(4)) }
+
+fn deepened(message: Symbols) -> Recording {
+  record([(shallow(), message.part(0, 2040)), (deep(), message.part(2040, 6120))])
+}
+
+test "a lost frame doesn't undo a mark that was followed early" {
+  message = model.noise(6120)
+  stream = deepened(message)
+  expect stream.marks[0].at == 2294 and stream.wire.size() == 7136
+
+  var receiver = Receiver(shallow(), [deep()])
+  receiver.follow(stream.marks[0])
+  frames = stream.frames([0, 1500, 3000, 4500, 6000])
+  expect listen(edit receiver, stream, message, frames[1..])
+    == Outcome { afresh: [1500], runs: [(1530, 6119)] }
+}
