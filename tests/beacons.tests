@@ -3,14 +3,17 @@
 
 import interleave { BadBeacon, BadMark, Beacon, Layout, Mark, Receiver }
 import ../model { Symbols }
-import ./ends { Small, Stretch, receive, record }
+import ./ends { Frame, Recording, Small, Stretch, receive, record }
 
 // What the plain interleavers do with one symbol. It's due on hearing the place `due`, and its
 // codeword's earliest place is `opens`.
 data Fate { due: Int, opens: Int }
 
-fn fates(parts: [(Layout, Symbols)]) -> List<Fate> {
-  var found = List<Fate>(), start = 0
+// A whole message, and the fate of each of its symbols.
+data Account { message: Symbols = Symbols {}, fates: List<Fate> = [] }
+
+fn account_of(parts: [(Layout, Symbols)]) -> Account {
+  var account = Account {}, start = 0
   for (layout, message) in parts {
     n = layout.codeword
     var opens = Map<Int, Int>()
@@ -19,23 +22,35 @@ fn fates(parts: [(Layout, Symbols)]) -> List<Fate> {
     }
 
     for symbol in 0..message.size() {
-      found.push(Fate { due: start + symbol + layout.delay, opens: opens[symbol / n] })
+      account.fates.push(Fate { due: start + symbol + layout.delay, opens: opens[symbol / n] })
     }
 
+    account.message.extend(message)
     start += message.size() + layout.delay
   }
 
-  found
+  account
+}
+
+// Has a receiver hear the wire up to `to`. It has heard every place since `joined_at`.
+fn Account.check(self, stream: Recording, edit receiver: Receiver, to: Int, joined_at: Int) {
+  var due = Symbols {}
+  for index, fate in @fates {
+    if receiver.position <= fate.due < to and fate.opens >= joined_at {
+      due.extend(@message.part(index, index + 1))
+    }
+  }
+
+  expect stream.play(edit receiver, to) == due
+  expect receiver.progress() == @fates.count(fate => fate.due < to)
+  expect due == @message.part(receiver.progress() - due.size(), receiver.progress())
 }
 
 // The receiver jumps to a place, or stays where it is, and then hears some of the wire.
 data Visit { jump: u16?, places: u8 }
 
 fn check_visits(parts: [(Layout, Symbols)], visits: [Visit], chunk: Int) {
-  (stream, expected) = (record(parts), fates(parts))
-  var message = Symbols {}
-  for (_, part) in parts { message.extend(part) }
-
+  (stream, account) = (record(parts), account_of(parts))
   var receiver = Receiver(parts[0].0, parts.map(part => part.0)), joined_at = 0
   for visit in visits {
     at = if visit.jump is some(jump) { Int(jump) % stream.beacons.size } else { receiver.position }
@@ -56,18 +71,7 @@ fn check_visits(parts: [(Layout, Symbols)], visits: [Visit], chunk: Int) {
       from = receiver.position
       for mark in stream.marks { offer(edit receiver, mark) }
       next = stream.marks.filter(mark => mark.at > from).first()?.at else end
-      to = min(from + chunk, min(end, next))
-
-      var due = Symbols {}
-      for index, fate in expected {
-        if from <= fate.due < to and fate.opens >= joined_at {
-          due.extend(message.part(index, index + 1))
-        }
-      }
-
-      expect stream.play(edit receiver, to) == due
-      expect receiver.progress() == expected.count(fate => fate.due < to)
-      expect due == message.part(receiver.progress() - due.size(), receiver.progress())
+      account.check(stream, edit receiver, min(from + chunk, min(end, next)), joined_at)
     }
   }
 }
@@ -94,13 +98,92 @@ test "any joins, across any changes, give just the codewords that were heard who
   visits: List<Visit>,
   chunk: Small,
 ) {
+  check_visits(parts_of(stretches, last, extra), visits, chunk * chunk)
+}
+
+// The last stretch has some extra symbols, so it may end partway through a codeword.
+fn parts_of(stretches: [Stretch], last: Stretch, extra: Small) -> List<(Layout, Symbols)> {
   var parts = List<(Layout, Symbols)>()
   for at, stretch in stretches {
     parts.push((stretch.layout(), model.noise(stretch.codewords * stretch.codeword, seed: u64(at))))
   }
 
   parts.push((last.layout(), model.noise(last.codewords * last.codeword + extra)))
-  check_visits(parts, visits, chunk * chunk)
+  parts
+}
+
+// Joins before each frame that arrives. A control channel gives each mark once, as soon as the
+// receiver will take it.
+fn check_frames(parts: [(Layout, Symbols)], stream: Recording, arrivals: [Frame]) {
+  account = account_of(parts)
+  var receiver = Receiver(parts[0].0, parts.map(part => part.0)), joined_at = 0, given = 0
+  give_marks(edit receiver, stream.marks, edit given)
+  for frame in arrivals {
+    if frame.from != receiver.position { joined_at = frame.from }
+    beacon = stream.beacons[frame.from]
+    _ = receiver.join(beacon)
+    given = max(given, beacon.marks_before + Int(beacon.ahead is not none))
+    loop {
+      give_marks(edit receiver, stream.marks, edit given)
+      if receiver.position == frame.to { break }
+      next = stream.marks.first_where(mark => mark.at > receiver.position)?.at else frame.to
+      account.check(stream, edit receiver, min(frame.to, next), joined_at)
+    }
+  }
+}
+
+fn give_marks(edit receiver: Receiver, marks: [Mark], edit given: Int) {
+  for mark in marks[given..] {
+    receiver.follow(mark) catch reason {
+      expect reason == :too_soon
+      return
+    }
+
+    given += 1
+  }
+}
+
+// Frames begin at 0 and at each of these places, so a place that's given twice makes an empty one.
+fn frames_at(stream: Recording, cuts: [Int]) -> List<Frame> {
+  stream.frames([0] + cuts.map(cut => cut % stream.beacons.size).sorted())
+}
+
+// Spreads small numbers over the whole wire.
+fn scattered(cut: u16) -> Int { Int(cut) * 37 }
+
+test "whichever frames are lost, a mark only has to be given once" (
+  stretches: List<Stretch>,
+  last: Stretch,
+  extra: Small,
+  cuts: List<u16>,
+  losses: u64,
+) {
+  parts = parts_of(stretches, last, extra)
+  stream = record(parts)
+  var arrivals = List<Frame>()
+  for at, frame in frames_at(stream, cuts.map(cut => scattered(cut))) {
+    if (losses >> (at % 64)) & 1 == 0 { arrivals.push(frame) }
+  }
+
+  check_frames(parts, stream, arrivals)
+}
+
+test "no one loss, of any length and anywhere, undoes a mark" {
+  choices = [helix(), lines(), Layout(2, :rectangular(3)), Layout(2, :rectangular(1))]
+  (first, second) = (each(choices), each(choices))
+  parts = [
+    (first, model.noise(2 * first.codeword)),
+    (second, model.noise(2 * second.codeword, seed: 2)),
+    (first, model.noise(first.codeword, seed: 3)),
+  ]
+
+  stream = record(parts)
+  for to in 0..=stream.wire.size() {
+    for from in 0..to {
+      frames = frames_at(stream, [from, to])
+      check_frames(parts, stream, [frames[0], frames[2]])
+    }
+  }
 }
 
 fn helix() -> Layout { Layout(3, :helical(2)) }
