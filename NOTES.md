@@ -16,6 +16,7 @@
 10. Beacons and joins take no memory and never panic, and a refused join changes nothing.
 11. I'm never given a layout whose buffer is over my memory limit.
 12. Without a memory limit, no layout is ruled out for its buffer, however large, and I'm never refused for memory.
+13. A lost frame never makes the receiver forget a mark that's still ahead.
 
 ## Other rules
 - The delay limit covers both ends: it's the time from entering the sender to leaving the receiver, counted in symbols.

@@ -142,11 +142,22 @@ pub spec fn Receiver.objection_to_joining(self, beacon: Beacon) -> BadBeacon? {
 
 // Whether a beacon agrees with the receiver on everything but the mark ahead.
 pub spec fn Receiver.agrees_with(self, beacon: Beacon) -> Bool {
-  beacon.position == @position
-    and beacon.layout == @running().layout()
+  beacon.position == @position and @shares_stretch_with(beacon)
+}
+
+// Whether it agrees on the layout, where that began, and what came before it.
+pub spec fn Receiver.shares_stretch_with(self, beacon: Beacon) -> Bool {
+  beacon.layout == @running().layout()
     and beacon.start == @running().start()
     and beacon.marks_before == @running().mark_count()
     and beacon.symbols_before == @running().before()
+}
+
+// The mark that the receiver goes by after it joins at a beacon.
+pub spec fn Receiver.mark_after(self, beacon: Beacon) -> Mark? {
+  if beacon.ahead is not none { return beacon.ahead }
+  held = try @ahead
+  if @shares_stretch_with(beacon) and beacon.position <= held.at { held } else { none }
 }
 
 // Allocates the one buffer, with room for the first layout and for each of the later ones.
@@ -193,7 +204,8 @@ pub fn Receiver.follow(edit self, mark: Mark) fails BadMark {
 
 // Has the receiver take the next symbol that it's given to be from the beacon's position. If it
 // agrees with the beacon on all but the mark ahead, it's in step and loses nothing. Otherwise it
-// starts afresh, and returns only the codewords that have no place before that position.
+// starts afresh, and returns only the codewords that have no place before that position. Either
+// way, it keeps a mark that's still to come, unless the beacon has one.
 pub fn Receiver.join(edit self, beacon: Beacon) -> Joined fails BadBeacon {
   claim never panics
   claim terminates
@@ -221,7 +233,9 @@ pub fn Receiver.join(edit self, beacon: Beacon) -> Joined fails BadBeacon {
   }
 
   claim if succeeds and result == :afresh {
-    @plan == Plan.of(beacon) and @joined_at == beacon.position and @message.is_empty()
+    @plan == Plan.of(Beacon { ..beacon, ahead: (old self).mark_after(beacon) })
+      and @joined_at == beacon.position
+      and @message.is_empty()
   }
 
   if not @shuffler.has_room_for(beacon.layout) { fail :no_room }
@@ -235,15 +249,25 @@ pub fn Receiver.join(edit self, beacon: Beacon) -> Joined fails BadBeacon {
     @check_mark(point, mark) catch reason { fail :bad_mark(reason) }
   }
 
-  is_in_step = point == Beacon { ..@point(), ahead: none }
-  if not is_in_step { @start_afresh(point) }
+  if point != Beacon { ..@point(), ahead: none } {
+    @start_afresh(Beacon { ..beacon, ahead: beacon.ahead else @mark_to_keep(beacon) })
+    return :afresh
+  }
+
   if beacon.ahead is some(mark) {
     @plan = proof_only(@running())
     @ahead = none
     @accept(mark)
   }
 
-  if is_in_step { :in_step } else { :afresh }
+  :in_step
+}
+
+// A mark can come before the sender's beacons have it, so a beacon without one doesn't cancel it.
+fn Receiver.mark_to_keep(self, beacon: Beacon) -> Mark? {
+  held = try @ahead
+  is_same_stretch = @point() == Beacon { ..beacon, position: @position, ahead: held }
+  if is_same_stretch and beacon.position <= held.at { held } else { none }
 }
 
 // Where the receiver takes the stream to have got to.
@@ -271,25 +295,27 @@ fn Receiver.check_mark(self, point: Beacon, mark: Mark) fails BadMark {
   if not @shuffler.has_room_for(mark.next) { fail :no_room }
 }
 
-fn Receiver.start_afresh(edit self, point: Beacon) {
-  proved require point.ahead is none, @objection_to_joining(point) is none
+// Forgets all that it knows, and takes the word of a beacon that has been checked.
+fn Receiver.start_afresh(edit self, beacon: Beacon) {
+  proved require @objection_to_joining(beacon) is none
 
   claim never panics
-  claim @agrees_with(point) and @ahead is none and @room() == (old self).room()
-  claim @plan == Plan.of(point) and @joined_at == point.position and @message.is_empty()
+  claim @position == beacon.position and @room() == (old self).room()
+  claim @plan == Plan.of(beacon) and @joined_at == beacon.position and @message.is_empty()
 
-  elapsed = point.position - point.start
-  @shuffler.restart(point.layout, elapsed)
+  elapsed = beacon.position - beacon.start
+  @shuffler.restart(beacon.layout, elapsed)
   @ahead = none
-  @marks_passed = point.marks_before
-  @start = point.start
-  @symbols_before = point.symbols_before
-  @missed = codewords_begun(point.layout, elapsed) * point.layout.codeword
-  @position = point.position
-  @joined_at = proof_only(point.position)
-  @plan = proof_only(Plan.of(point))
-  @wire = proof_only(fillers(point.position))
+  @marks_passed = beacon.marks_before
+  @start = beacon.start
+  @symbols_before = beacon.symbols_before
+  @missed = codewords_begun(beacon.layout, elapsed) * beacon.layout.codeword
+  @position = beacon.position
+  @joined_at = proof_only(beacon.position)
+  @plan = proof_only(Plan.of(Beacon { ..beacon, ahead: none }))
+  @wire = proof_only(fillers(beacon.position))
   @message = proof_only([])
+  if beacon.ahead is some(mark) { @accept(mark) }
 }
 
 // Holds a mark that has been checked, or changes layouts now if the wire has reached it.

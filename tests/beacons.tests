@@ -217,10 +217,9 @@ fn future(take receiver: Receiver) -> (Symbols, Int, Int, Layout) {
   (received, receiver.position, receiver.progress(), receiver.layout())
 }
 
-test "a beacon that differs in any one thing starts a receiver afresh, without its mark" {
+test "a beacon that's past the mark, or of another stretch, starts a receiver afresh without it" {
   beacon = each(
-    Beacon { ..midway(), position: 14 },
-    Beacon { ..midway(), position: 16 },
+    Beacon { ..midway(), position: 19 },
     Beacon { ..midway(), layout: Layout(3, :staggered(2, 1)) },
     Beacon { ..midway(), start: 7 },
     Beacon { ..midway(), marks_before: 1 },
@@ -230,6 +229,15 @@ test "a beacon that differs in any one thing starts a receiver afresh, without i
   var used = receiver_midway(), unused = Receiver(lines(), [helix()])
   expect used.join(beacon) == :afresh and unused.join(beacon) == :afresh
   expect future(used) == future(unused) and future(used).3 == beacon.layout
+}
+
+test "a receiver that starts afresh by its mark keeps it, unless the beacon has one" {
+  ahead = each(List<Mark?>.filled(1, none) + [Mark { number: 2, at: 21, next: helix() }])
+  beacon = Beacon { ..midway(), position: each(13, 14, 16, 17, 18), ahead }
+  var used = receiver_midway(), unused = Receiver(lines(), [helix()])
+  expect used.join(beacon) == :afresh and unused.join(beacon) == :afresh
+  if ahead is none { unused.follow(Mark { number: 2, at: 18, next: lines() }) }
+  expect future(used) == future(unused)
 }
 
 test "a receiver that's in step keeps its mark, unless the beacon has one" {

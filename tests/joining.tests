@@ -85,6 +85,28 @@ test "a joiner follows a change, whether its mark comes in the beacon or by itse
   expect stream.play_rest(edit receiver) == letters("KLMNOP") and receiver.progress() == 16
 }
 
+fn holding_the_mark() -> Receiver {
+  var receiver = Receiver(three_lines(), [helix()])
+  receiver.follow(changed().marks[0])
+  receiver
+}
+
+test "a fresh start keeps a mark that's still to come, and forgets one that isn't" {
+  stream = changed()
+  (beacon, layout, expected) = each(
+    (stream.beacons[7], three_lines(), "KLMNOP"),
+    (stream.beacons[17], helix(), "NOP"),
+    (Beacon { ..first_beacon(three_lines()), position: 16 }, helix(), "KLMNOP"),
+    (Beacon { ..first_beacon(three_lines()), position: 17 }, three_lines(), ""),
+  )
+
+  var receiver = holding_the_mark()
+  expect receiver.join(beacon) == :afresh and receiver.layout() == layout
+  if beacon.position == 7 { expect receiver.follow(stream.marks[0]) fails :out_of_turn }
+  expect stream.play_rest(edit receiver) == letters(expected)
+  expect receiver.layout() == if expected.is_empty() { three_lines() } else { helix() }
+}
+
 test "a receiver that missed a mark gets it from a beacon, and loses nothing" {
   stream = changed()
   var receiver = Receiver(three_lines(), [helix()]), received = stream.play(edit receiver, 13)
