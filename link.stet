@@ -2,6 +2,7 @@
 //
 // They hold for any two ends, and so after any calls in any order, with chunks of any size.
 
+import ./beacon { Beacon }
 import ./meaning
 import ./plan { Plan }
 import ./grid
@@ -13,11 +14,17 @@ import ./sender { Sender }
 // at one of the sender's beacons. It has been given the sender's marks since then in time, and it
 // hasn't read more than was sent.
 pub spec fn are_in_step(from: Sender, to: Receiver) -> Bool {
-  followed = to.plan.mark_count()
+  is_true_until(from, to.plan, to.position)
+}
+
+// Whether what's known of a stream is part of the sender's plan, and lacks no mark from there up to
+// a position that the sender has reached.
+pub spec fn is_true_until(from: Sender, known: Plan, position: Int) -> Bool {
+  followed = known.mark_count()
   followed <= from.plan.marks.size
-    and to.plan == from.plan.up_to(followed).since(to.plan.marks_before)
-    and to.position <= from.position
-    and (followed == from.plan.marks.size or to.position <= from.plan.marks[followed].at)
+    and known == from.plan.up_to(followed).since(known.marks_before)
+    and position <= from.position
+    and (followed == from.plan.marks.size or position <= from.plan.marks[followed].at)
 }
 
 // Each symbol comes back exactly when it's due, and is right unless its own place was damaged.
@@ -100,11 +107,24 @@ pub proof fn accepts_beacon(from: Sender, to: Receiver) {
   }
 }
 
-// A receiver that's left as `join` leaves one that starts afresh is in step with the sender.
+// A receiver that has started afresh with just a beacon's word is in step with the sender.
 pub proof fn starting_afresh_gets_in_step(from: Sender, to: Receiver) {
   require to.plan == Plan.of(from.beacon()), to.position == from.beacon().position
 
   claim are_in_step(from, to)
+}
+
+// After a loss, a receiver joins further on, at a beacon that the sender gave at any time. It's
+// then in step, and has passed or still holds every mark that it had been given.
+pub fn loses_no_mark(from: Sender, edit to: Receiver, beacon: Beacon) {
+  proved require are_in_step(from, to), to.position < beacon.position
+  proved require is_true_until(from, Plan.of(beacon), beacon.position)
+
+  claim are_in_step(from, to) and to.plan.mark_count() >= old to.plan.mark_count()
+
+  proof keeps_a_true_mark(from, to, beacon, beacon.position)
+  proof keeps_each_mark(from, to, beacon)
+  _ = to.join(beacon)
 }
 
 // A receiver that has heard all that was sent, and passed as many marks, agrees with the beacon.
@@ -172,6 +192,77 @@ proof fn was_valid(whole: Plan, count: Int) {
   claim whole.up_to(count).is_valid() and whole.up_to(count).start() <= whole.start()
 
   if count < whole.marks.size { was_valid(whole.earlier(), count) }
+}
+
+proof fn marks_are_in_order(whole: Plan, earlier: Int, later: Int) {
+  require whole.is_valid(), 0 <= earlier <= later < whole.marks.size
+
+  claim whole.marks[earlier].at <= whole.marks[later].at
+
+  was_valid(whole, later + 1)
+  was_valid(whole.up_to(later + 1), earlier + 1)
+}
+
+// A receiver's layout, counts and mark ahead are the sender's, after as many marks as it has
+// passed.
+proof fn runs_a_true_stretch(from: Sender, to: Receiver) {
+  require are_in_step(from, to)
+
+  spec passed = to.running().mark_count()
+  spec known = from.plan.up_to(passed)
+  claim to.running() == known.since(to.plan.marks_before)
+  claim to.running().layout() == known.layout() and to.running().start() == known.start()
+  claim to.running().before() == known.before()
+  claim if passed < to.plan.mark_count() { to.plan.marks.last() == from.plan.marks[passed] }
+
+  prove known.up_to(to.plan.marks_before)
+    == from.plan.up_to(to.plan.mark_count()).up_to(to.plan.marks_before)
+  was_valid(from.plan, passed)
+  joins.the_rest_agrees(known, to.plan.marks_before)
+}
+
+// The sender's next mark adds to what's known, and takes nothing away.
+proof fn learns_a_mark(from: Sender, known: Plan, position: Int) {
+  spec count = known.mark_count()
+
+  require is_true_until(from, known, position), count < from.plan.marks.size
+
+  claim is_true_until(from, known.then(from.plan.marks[count]), position)
+
+  prove from.plan.up_to(count + 1).up_to(known.marks_before)
+    == from.plan.up_to(count).up_to(known.marks_before)
+  if count + 1 < from.plan.marks.size { marks_are_in_order(from.plan, count, count + 1) }
+}
+
+proof fn keeps_a_true_mark(from: Sender, to: Receiver, beacon: Beacon, until: Int) {
+  require are_in_step(from, to), is_true_until(from, Plan.of(beacon), until)
+
+  claim is_true_until(from, Plan.of(Beacon { ..beacon, ahead: to.mark_after(beacon) }), until)
+
+  runs_a_true_stretch(from, to)
+  if beacon.ahead is none and to.mark_after(beacon) is some(held) {
+    prove held == from.plan.marks[beacon.marks_before]
+    learns_a_mark(from, Plan.of(beacon), until)
+    prove Plan.of(Beacon { ..beacon, ahead: held }) == Plan.of(beacon).then(held)
+  }
+}
+
+proof fn keeps_each_mark(from: Sender, to: Receiver, beacon: Beacon) {
+  require are_in_step(from, to), to.position < beacon.position
+  require is_true_until(from, Plan.of(beacon), beacon.position)
+
+  claim if to.objection_to_joining(beacon) is none {
+    beacon.marks_before + Int(to.mark_after(beacon) is not none) >= to.plan.mark_count()
+  }
+
+  passed = to.running().mark_count()
+  runs_a_true_stretch(from, to)
+  if beacon.marks_before < passed {
+    marks_are_in_order(from.plan, beacon.marks_before, passed - 1)
+  }
+
+  prove from.plan.up_to(Plan.of(beacon).mark_count()).up_to(beacon.marks_before)
+    == from.plan.up_to(beacon.marks_before)
 }
 
 proof fn agree_on_what_is_due(from: Sender, to: Receiver) {
