@@ -12,7 +12,7 @@
 6. A call that's refused changes nothing.
 7. A sender or a receiver that's used as README.md says never panics.
 8. After starting afresh, I get exactly what a receiver that heard everything would give, from the first codeword that I heard whole. I never get filler or a stale symbol.
-9. Giving beacons to a receiver that's in step never costs me a symbol.
+9. Giving beacons to a receiver that's in step never costs me a symbol, unless I insist on a fresh start.
 10. Beacons and joins take no memory and never panic, and a refused join changes nothing.
 11. I'm never given a layout whose buffer is over my memory limit.
 12. Without a memory limit, no layout is ruled out for its buffer, however large, and I'm never refused for memory.

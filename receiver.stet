@@ -93,9 +93,11 @@ pub type Receiver {
   }
 
   claim every pub method { @room() == (old self).room() }
-  claim every pub method except [follow, join] { @plan == old @plan }
-  claim every pub method except [join] { @joined_at == old @joined_at }
-  claim every pub method except [receive, join] { @wire == old @wire and @message == old @message }
+  claim every pub method except [follow, join, join_afresh] { @plan == old @plan }
+  claim every pub method except [join, join_afresh] { @joined_at == old @joined_at }
+  claim every pub method except [receive, join, join_afresh] {
+    @wire == old @wire and @message == old @message
+  }
 
 spec fn is_read_from(message: [Symbol], first: Int, wire: [Symbol], route: Plan) -> Bool {
   every index, returned in message { wire.get(route.place(first + index)) == returned }
@@ -238,18 +240,8 @@ pub fn Receiver.join(edit self, beacon: Beacon) -> Joined fails BadBeacon {
       and @message.is_empty()
   }
 
-  if not @shuffler.has_room_for(beacon.layout) { fail :no_room }
-  if beacon.position < beacon.start { fail :before_start }
-  if beacon.symbols_before > beacon.start { fail :too_many_symbols }
-  if beacon.position > latest_join { fail :too_far }
-  if beacon.marks_before > most_marks_to_join { fail :too_many_marks }
-
-  point = Beacon { ..beacon, ahead: none }
-  if beacon.ahead is some(mark) {
-    @check_mark(point, mark) catch reason { fail :bad_mark(reason) }
-  }
-
-  if point != Beacon { ..@point(), ahead: none } {
+  @check_beacon(beacon)
+  if beacon != Beacon { ..@point(), ahead: beacon.ahead } {
     @start_afresh(Beacon { ..beacon, ahead: beacon.ahead else @mark_to_keep(beacon) })
     return :afresh
   }
@@ -261,6 +253,40 @@ pub fn Receiver.join(edit self, beacon: Beacon) -> Joined fails BadBeacon {
   }
 
   :in_step
+}
+
+// Starts afresh at a beacon even if the receiver agrees with it, and keeps no mark but the
+// beacon's. It's for when what the receiver holds is of another stream, which a beacon can't show.
+pub fn Receiver.join_afresh(edit self, beacon: Beacon) fails BadBeacon {
+  claim never panics
+  claim terminates
+  claim never allocates
+  claim succeeds == ((old self).objection_to_joining(beacon) is none)
+  claim if fails reason {
+    reason == (old self).objection_to_joining(beacon) and identical(self, old self)
+  }
+
+  claim if succeeds {
+    @plan == Plan.of(beacon)
+      and @position == beacon.position
+      and @joined_at == beacon.position
+      and @message.is_empty()
+  }
+
+  @check_beacon(beacon)
+  @start_afresh(beacon)
+}
+
+// Fails if no receiver with this much room could start from the beacon.
+fn Receiver.check_beacon(self, beacon: Beacon) fails BadBeacon {
+  if not @shuffler.has_room_for(beacon.layout) { fail :no_room }
+  if beacon.position < beacon.start { fail :before_start }
+  if beacon.symbols_before > beacon.start { fail :too_many_symbols }
+  if beacon.position > latest_join { fail :too_far }
+  if beacon.marks_before > most_marks_to_join { fail :too_many_marks }
+  if beacon.ahead is some(mark) {
+    @check_mark(Beacon { ..beacon, ahead: none }, mark) catch reason { fail :bad_mark(reason) }
+  }
 }
 
 // A mark can come before the sender's beacons have it, so a beacon without one doesn't cancel it.

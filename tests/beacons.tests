@@ -47,7 +47,7 @@ fn Account.check(self, stream: Recording, edit receiver: Receiver, to: Int, join
 }
 
 // The receiver jumps to a place, or stays where it is, and then hears some of the wire.
-data Visit { jump: u16?, places: u8 }
+data Visit { jump: u16?, places: u8, insists: Bool = false }
 
 fn check_visits(parts: [(Layout, Symbols)], visits: [Visit], chunk: Int) {
   (stream, account) = (record(parts), account_of(parts))
@@ -58,7 +58,10 @@ fn check_visits(parts: [(Layout, Symbols)], visits: [Visit], chunk: Int) {
 
     // Marks only come in time for the next place that's heard, so some may be due right here.
     given = stream.marks.count(mark => mark.at < receiver.position)
-    if at == receiver.position {
+    if visit.insists {
+      receiver.join_afresh(beacon)
+      joined_at = at
+    } else if at == receiver.position {
       for mark in stream.marks[given..beacon.marks_before] { offer(edit receiver, mark) }
       expect receiver.join(beacon) == :in_step
     } else {
@@ -271,8 +274,13 @@ test "a beacon's mark is judged as by a receiver at the beacon that holds none" 
   }
 }
 
-fn refusal_of(edit receiver: Receiver, beacon: Beacon) -> BadBeacon? {
-  _ = receiver.join(beacon) catch reason { return reason }
+fn refusal_of(edit receiver: Receiver, beacon: Beacon, insists: Bool = false) -> BadBeacon? {
+  if insists {
+    receiver.join_afresh(beacon) catch reason { return reason }
+  } else {
+    _ = receiver.join(beacon) catch reason { return reason }
+  }
+
   none
 }
 
@@ -294,7 +302,7 @@ test "a beacon is refused just past each limit, and the oldest that's allowed ca
 
   var receiver = Receiver(layout)
   beacon = Beacon { position, layout, start, marks_before, symbols_before, ahead: none }
-  expect refusal_of(edit receiver, beacon) == broken.first()
+  expect refusal_of(edit receiver, beacon, insists: each(false, true)) == broken.first()
   if not broken.is_empty() {
     expect future(receiver) == future(Receiver(layout))
   } else if position == start {

@@ -53,3 +53,21 @@ test "a lost frame doesn't undo a mark that was followed early" {
   expect listen(edit receiver, stream, message, frames[1..])
     == Outcome { afresh: [1500], runs: [(1530, 6119)] }
 }
+
+fn twelve_lines() -> Layout { Layout(204, :staggered(12, 17)) }
+
+fn frames_of(stream: Recording, size: Int) -> List<Frame> {
+  stream.frames(List.filled_by(stream.wire.size().ceil_div(size), at => at * size))
+}
+
+test "insisting on a fresh start keeps two senders' symbols apart" {
+  (first, second) = (model.noise(20_400), model.noise(20_400, seed: 2))
+  (usual, standby) = (record([(twelve_lines(), first)]), record([(twelve_lines(), second)]))
+  frames = frames_of(usual, 1000)
+  var receiver = Receiver(twelve_lines())
+  expect listen(edit receiver, usual, first, frames[..5]) == Outcome { runs: [(0, 2755)] }
+
+  expect standby.beacons[5000] == usual.beacons[5000]
+  receiver.join_afresh(standby.beacons[5000])
+  expect listen(edit receiver, standby, second, frames[5..]) == Outcome { runs: [(5100, 20_399)] }
+}

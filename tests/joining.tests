@@ -107,6 +107,20 @@ test "a fresh start keeps a mark that's still to come, and forgets one that isn'
   expect receiver.layout() == if expected.is_empty() { three_lines() } else { helix() }
 }
 
+test "insisting on a fresh start keeps no mark but the beacon's" {
+  stream = changed()
+  at = each(7, 13)
+  var receiver = holding_the_mark()
+  receiver.join_afresh(stream.beacons[at])
+  if at == 7 {
+    receiver.follow(stream.marks[0])
+  } else {
+    expect receiver.follow(stream.marks[0]) fails :out_of_turn
+  }
+
+  expect stream.play_rest(edit receiver) == letters("KLMNOP")
+}
+
 test "a receiver that missed a mark gets it from a beacon, and loses nothing" {
   stream = changed()
   var receiver = Receiver(three_lines(), [helix()]), received = stream.play(edit receiver, 13)
@@ -199,6 +213,8 @@ test "a damaged beacon is refused with its reason, and changes nothing" {
   expect receiver.join(Beacon { ..good, position: (1 << 62) + 1 }) fails :too_far
   expect receiver.join(Beacon { ..late, marks_before: (1 << 55) + 1 }) fails :too_many_marks
   expect receiver.join(Beacon { ..good, ahead: misplaced }) fails :bad_mark(:misplaced)
+  expect receiver.join_afresh(Beacon { ..good, layout: twelve_lines() }) fails :no_room
+  expect receiver.join_afresh(Beacon { ..good, ahead: misplaced }) fails :bad_mark(:misplaced)
 
   received.extend(stream.play_rest(edit receiver))
   expect received == letters("ABCDEFGHIJKLMNO")
