@@ -4,9 +4,9 @@ import interleave { Layout, Receiver }
 import ../model { Symbols }
 import ./ends { Frame, Recording, record }
 
-// Where the joins were that started afresh, and each run of symbols that came back, as the numbers
-// of its first and last.
-data Outcome { afresh: List<Int> = [], runs: List<(Int, Int)> = [] }
+// Where the joins were that started afresh or were refused, and each run of symbols that came back,
+// as the numbers of its first and last.
+data Outcome { afresh: List<Int> = [], dropped: List<Int> = [], runs: List<(Int, Int)> = [] }
 
 // Joins before each frame, and expects each symbol that comes back to be the message's.
 fn listen(
@@ -17,7 +17,11 @@ fn listen(
 ) -> Outcome {
   var outcome = Outcome {}
   for frame in frames {
-    joined = receiver.join(stream.beacons[frame.from])
+    joined = receiver.join(stream.beacons[frame.from]) catch _ {
+      outcome.dropped.push(frame.from)
+      continue
+    }
+
     if joined == :afresh { outcome.afresh.push(frame.from) }
 
     received = stream.play(edit receiver, frame.to)
@@ -58,6 +62,16 @@ fn twelve_lines() -> Layout { Layout(204, :staggered(12, 17)) }
 
 fn frames_of(stream: Recording, size: Int) -> List<Frame> {
   stream.frames(List.filled_by(stream.wire.size().ceil_div(size), at => at * size))
+}
+
+test "a repeated frame is dropped, and each symbol comes back once" {
+  message = model.noise(20_400)
+  stream = record([(twelve_lines(), message)])
+  (size, after, repeated) = each((1000, 5, 5), (1000, 5, 4), (4080, 1, 1))
+  var receiver = Receiver(twelve_lines()), frames = frames_of(stream, size)
+  frames.insert(after + 1, frames[repeated])
+  expect listen(edit receiver, stream, message, frames)
+    == Outcome { dropped: [repeated * size], runs: [(0, 20_399)] }
 }
 
 test "insisting on a fresh start keeps two senders' symbols apart" {
