@@ -115,28 +115,32 @@ fn parts_of(stretches: [Stretch], last: Stretch, extra: Small) -> List<(Layout, 
   parts
 }
 
-// Joins before each frame that arrives. A control channel gives each mark once, as soon as the
-// receiver will take it.
-fn check_frames(parts: [(Layout, Symbols)], stream: Recording, arrivals: [Frame]) {
+// Joins before each frame that arrives, and drops it if it's refused. A control channel gives each
+// of the `early` marks once, as soon as the receiver will take it.
+fn check_frames(parts: [(Layout, Symbols)], stream: Recording, arrivals: [Frame], early: [Mark]) {
   account = account_of(parts)
   var receiver = Receiver(parts[0].0, parts.map(part => part.0)), joined_at = 0, given = 0
-  give_marks(edit receiver, stream.marks, edit given)
+  give_marks(edit receiver, early, edit given)
   for frame in arrivals {
-    if frame.from != receiver.position { joined_at = frame.from }
-    beacon = stream.beacons[frame.from]
-    _ = receiver.join(beacon)
+    // No place is heard twice or out of order, and no other frame is wasted.
+    (beacon, heard_to) = (stream.beacons[frame.from], receiver.position)
+    refusal = refusal_of(edit receiver, beacon)
+    expect (refusal is not none) == (frame.from < heard_to)
+    if refusal is not none { continue }
+
+    if frame.from != heard_to { joined_at = frame.from }
     given = max(given, beacon.marks_before + Int(beacon.ahead is not none))
     loop {
-      give_marks(edit receiver, stream.marks, edit given)
+      give_marks(edit receiver, early, edit given)
       if receiver.position == frame.to { break }
-      next = stream.marks.first_where(mark => mark.at > receiver.position)?.at else frame.to
+      next = early.first_where(mark => mark.at > receiver.position)?.at else frame.to
       account.check(stream, edit receiver, min(frame.to, next), joined_at)
     }
   }
 }
 
 fn give_marks(edit receiver: Receiver, marks: [Mark], edit given: Int) {
-  for mark in marks[given..] {
+  while marks.get(given) is some(mark) {
     receiver.follow(mark) catch reason {
       expect reason == :too_soon
       return
@@ -168,7 +172,7 @@ test "whichever frames are lost, a mark only has to be given once" (
     if (losses >> (at % 64)) & 1 == 0 { arrivals.push(frame) }
   }
 
-  check_frames(parts, stream, arrivals)
+  check_frames(parts, stream, arrivals, early: stream.marks)
 }
 
 test "no one loss, of any length and anywhere, undoes a mark" {
@@ -184,9 +188,39 @@ test "no one loss, of any length and anywhere, undoes a mark" {
   for to in 0..=stream.wire.size() {
     for from in 0..to {
       frames = frames_at(stream, [from, to])
-      check_frames(parts, stream, [frames[0], frames[2]])
+      check_frames(parts, stream, [frames[0], frames[2]], early: stream.marks)
     }
   }
+}
+
+// Where the sender was when it made each mark.
+fn changes(parts: [(Layout, Symbols)], stream: Recording) -> List<Int> {
+  stream.marks.map(mark => mark.at - parts[mark.number].0.delay)
+}
+
+// How many frames on from the last to arrive the next one is. A step of 1 is a perfect link.
+type Step = Int where -3 <= it <= 3
+
+test "however frames are lost, repeated or reordered, symbols come back right, once and in order" (
+  stretches: List<Stretch>,
+  last: Stretch,
+  extra: Small,
+  cuts: List<u16>,
+  steps: List<Step>,
+  has_control_channel: Bool,
+) {
+  parts = parts_of(stretches, last, extra)
+  stream = record(parts)
+  frames = frames_at(stream, changes(parts, stream) + cuts.map(cut => scattered(cut)))
+  var arrivals = List<Frame>(), at = -1
+  for step in steps {
+    at = (at + step).clamp(0, frames.size - 1)
+    arrivals.push(frames[at])
+  }
+
+  // The link then behaves.
+  arrivals.extend(frames[at + 1..])
+  check_frames(parts, stream, arrivals, early: if has_control_channel { stream.marks } else { [] })
 }
 
 fn helix() -> Layout { Layout(3, :helical(2)) }
