@@ -1,7 +1,7 @@
 # Notes
 
 ## Open questions about the spec
-- May a program that names every reason for a refusal need an edit? The memory limit is to need none from programs that leave it out, but it's also to be one of the needs and to have a reason of its own. Stet makes a `match` with no `else` name each case of `Refusal`, and a pattern with no `..` name each field of `Needs`. For now, such a program has to add the new name, and the compiler shows where. Avoiding that would take a second `design`, with its own types.
+None.
 
 ## Rules that must always hold
 1. Whatever the sizes of my chunks, every symbol I send comes back once, in order and with its doubt flag, even across a layout change. A receiver that starts afresh at a beacon keeps rule 8 from there on instead.
@@ -13,10 +13,11 @@
 7. A sender or a receiver that's used as README.md says never panics.
 8. After starting afresh, I get exactly what a receiver that heard everything would give, from the first codeword that I heard whole. I never get filler or a stale symbol.
 9. Giving beacons to a receiver that's in step never costs me a symbol, unless I insist on a fresh start.
-10. Beacons and joins take no memory and never panic, and a refused join changes nothing.
+10. Beacons and joins, insisted on or not, take no memory and never panic, and a refused join changes nothing.
 11. I'm never given a layout whose buffer is over my memory limit.
 12. Without a memory limit, no layout is ruled out for its buffer, however large, and I'm never refused for memory.
 13. A lost frame never makes the receiver forget a mark that's still ahead.
+14. If I begin a frame at each change, join before each frame, and drop those that are out of date, then lost, repeated and reordered frames never make a symbol come back wrong, twice or out of order.
 
 ## Other rules
 - The delay limit covers both ends: it's the time from entering the sender to leaving the receiver, counted in symbols.
@@ -30,7 +31,8 @@
 - A finished sender can't be used again. To push out what's held and then carry on, change to the same layout.
 - A mark that's repeated, out of order, already passed, or not at the end of a codeword is refused.
 - A stream can run for 2^63 places on the wire, which is over 90 years at the package's top speed. An end panics if it would pass that, or 2^56 marks.
-- A beacon that breaks several rules is refused for the first: room for its layout, its position against its layout's start, its count of symbols, the limit on its position, the limit on its marks, and then its mark ahead.
+- A beacon that breaks several rules is refused for the first: room for its layout, its position against its layout's start, its count of symbols, the limit on its position, the limit on its marks, its mark ahead, and then being out of date.
 - A beacon is judged before it's compared with the receiver, so one past 2^62 places or 2^55 marks is refused even by a receiver that's in step.
 - A beacon's mark may be at the beacon's own position, though no sender gives one so. The receiver joins, and then changes layouts at once.
+- A receiver that has accepted no beacon finds none out of date, however much it has heard.
 - A finishing sender's beacon doesn't say that the stream is ending.

@@ -100,11 +100,15 @@ pub proof fn accepts_next_mark(from: Sender, to: Receiver) {
   was_valid(from.plan, to.plan.mark_count() + 1)
 }
 
-// A sender's beacon is only refused for want of room, or for the stream's age.
+// A sender's beacon is only refused for want of room, for the stream's age, or by a receiver that
+// has got further than the sender and isn't made to start afresh.
 pub proof fn accepts_beacon(from: Sender, to: Receiver) {
-  claim if to.objection_to_joining(from.beacon()) is some(reason) {
+  spec objection = to.objection_to_joining_afresh(from.beacon())
+  claim if objection is some(reason) {
     reason is :no_room | :bad_mark(:no_room) | :too_far | :too_many_marks
   }
+
+  claim if to.position <= from.position { to.objection_to_joining(from.beacon()) == objection }
 }
 
 // A receiver that has started afresh with just a beacon's word is in step with the sender.

@@ -35,6 +35,7 @@ pub type BadBeacon =
   | too_far
   | too_many_marks
   | bad_mark(BadMark)
+  | out_of_date
 
 BadBeacon is Shown {
   fn text(self) -> Text {
@@ -45,6 +46,7 @@ BadBeacon is Shown {
       :too_far => "the beacon's position is over 2^62"
       :too_many_marks => "the beacon counts over 2^55 marks"
       :bad_mark(reason) => "the beacon's mark can't be followed: {reason}"
+      :out_of_date => "the beacon's frame is a repeat, or came after a later one"
     }
   }
 }
@@ -60,6 +62,8 @@ pub type Receiver {
   // How many of the current layout's first symbols aren't returned, as it was joined too late for
   // their codewords.
   missed: Total = 0,
+  // The position of the last beacon that it accepted.
+  last_beacon_at: WirePosition? = none,
   // The position of the next place on the wire.
   pub readonly position: WirePosition = 0,
   // Where it last started afresh. The rest are since then: its first layout and the marks that it
@@ -75,6 +79,7 @@ pub type Receiver {
   claim @message.size == max(0, @plan.due(@position) - @first_index())
   claim is_read_from(@message, @first_index(), @wire, @plan)
   claim @plan.first_at <= @joined_at <= @position
+  claim if @last_beacon_at is some(last) { last <= @position }
   claim if @plan.marks.first() is some(mark) { @joined_at <= mark.at }
   claim @missed == max(0, @first_index() - @symbols_before) and @missed <= latest_join + (1 << 56)
 
@@ -94,7 +99,9 @@ pub type Receiver {
 
   claim every pub method { @room() == (old self).room() }
   claim every pub method except [follow, join, join_afresh] { @plan == old @plan }
-  claim every pub method except [join, join_afresh] { @joined_at == old @joined_at }
+  claim every pub method except [join, join_afresh] {
+    @joined_at == old @joined_at and @last_beacon_at == old @last_beacon_at
+  }
   claim every pub method except [receive, join, join_afresh] {
     @wire == old @wire and @message == old @message
   }
@@ -126,6 +133,18 @@ pub spec fn Receiver.objection_to(self, mark: Mark) -> BadMark? {
 
 // Why the receiver can't join at this beacon, if it can't.
 pub spec fn Receiver.objection_to_joining(self, beacon: Beacon) -> BadBeacon? {
+  if @objection_to_joining_afresh(beacon) is some(reason) { return reason }
+  if @is_past(beacon.position) { :out_of_date } else { none }
+}
+
+// Whether it has accepted a later beacon than one at this position, or has heard places since it
+// accepted one there.
+pub spec fn Receiver.is_past(self, position: Int) -> Bool {
+  @last_beacon_at is some(last) and (position < last or (position == last and @position > last))
+}
+
+// Why it can't, even if the caller insists on a fresh start.
+pub spec fn Receiver.objection_to_joining_afresh(self, beacon: Beacon) -> BadBeacon? {
   if shuffler.buffer_size(beacon.layout) > @room() { return :no_room }
   if beacon.position < beacon.start { return :before_start }
   if beacon.symbols_before > beacon.start { return :too_many_symbols }
@@ -168,6 +187,7 @@ pub fn Receiver.new(layout: Layout, later: [Layout] = []) -> Receiver {
   claim terminates
   claim shuffler.is_room_for_largest(result.room(), layout, later)
   claim result.plan == Plan { first: layout } and result.position == 0 and result.joined_at == 0
+  claim result.last_beacon_at is none
 
   Receiver {
     shuffler: Shuffler(layout, later, :receiving),
@@ -207,7 +227,8 @@ pub fn Receiver.follow(edit self, mark: Mark) fails BadMark {
 // Has the receiver take the next symbol that it's given to be from the beacon's position. If it
 // agrees with the beacon on all but the mark ahead, it's in step and loses nothing. Otherwise it
 // starts afresh, and returns only the codewords that have no place before that position. Either
-// way, it keeps a mark that's still to come, unless the beacon has one.
+// way, it keeps a mark that's still to come, unless the beacon has one. A frame whose beacon is
+// refused is to be dropped.
 pub fn Receiver.join(edit self, beacon: Beacon) -> Joined fails BadBeacon {
   claim never panics
   claim terminates
@@ -221,7 +242,9 @@ pub fn Receiver.join(edit self, beacon: Beacon) -> Joined fails BadBeacon {
     (result == :in_step) == (old self).agrees_with(beacon) and @position == beacon.position
   }
 
-  // In step, it's only the mark ahead that can change.
+  claim if succeeds { @last_beacon_at == beacon.position }
+
+  // In step, it's otherwise only the mark ahead that can change.
   claim if succeeds and result == :in_step {
     @joined_at == old @joined_at
       and @wire == old @wire
@@ -230,7 +253,7 @@ pub fn Receiver.join(edit self, beacon: Beacon) -> Joined fails BadBeacon {
       and if beacon.ahead is some(mark) {
         @plan == (old self).running().then(mark)
       } else {
-        identical(self, old self)
+        identical(self, Receiver { ..old self, last_beacon_at: beacon.position })
       }
   }
 
@@ -241,11 +264,18 @@ pub fn Receiver.join(edit self, beacon: Beacon) -> Joined fails BadBeacon {
   }
 
   @check_beacon(beacon)
+
+  // It isn't enough that a beacon is behind the receiver, which may have heard a place twice.
+  if @last_beacon_at is some(last) and beacon.position <= last and beacon.position < @position {
+    fail :out_of_date
+  }
+
   if beacon != Beacon { ..@point(), ahead: beacon.ahead } {
     @start_afresh(Beacon { ..beacon, ahead: beacon.ahead else @mark_to_keep(beacon) })
     return :afresh
   }
 
+  @last_beacon_at = beacon.position
   if beacon.ahead is some(mark) {
     @plan = proof_only(@running())
     @ahead = none
@@ -255,19 +285,20 @@ pub fn Receiver.join(edit self, beacon: Beacon) -> Joined fails BadBeacon {
   :in_step
 }
 
-// Starts afresh at a beacon even if the receiver agrees with it, and keeps no mark but the
+// Starts afresh at a beacon even if it's in step or out of date, and keeps no mark but the
 // beacon's. It's for when what the receiver holds is of another stream, which a beacon can't show.
 pub fn Receiver.join_afresh(edit self, beacon: Beacon) fails BadBeacon {
   claim never panics
   claim terminates
   claim never allocates
-  claim succeeds == ((old self).objection_to_joining(beacon) is none)
+  claim succeeds == ((old self).objection_to_joining_afresh(beacon) is none)
   claim if fails reason {
-    reason == (old self).objection_to_joining(beacon) and identical(self, old self)
+    reason == (old self).objection_to_joining_afresh(beacon) and identical(self, old self)
   }
 
   claim if succeeds {
     @plan == Plan.of(beacon)
+      and @last_beacon_at == beacon.position
       and @position == beacon.position
       and @joined_at == beacon.position
       and @message.is_empty()
@@ -323,10 +354,11 @@ fn Receiver.check_mark(self, point: Beacon, mark: Mark) fails BadMark {
 
 // Forgets all that it knows, and takes the word of a beacon that has been checked.
 fn Receiver.start_afresh(edit self, beacon: Beacon) {
-  proved require @objection_to_joining(beacon) is none
+  proved require @objection_to_joining_afresh(beacon) is none
 
   claim never panics
-  claim @position == beacon.position and @room() == (old self).room()
+  claim @position == beacon.position and @last_beacon_at == beacon.position
+  claim @room() == (old self).room()
   claim @plan == Plan.of(beacon) and @joined_at == beacon.position and @message.is_empty()
 
   elapsed = beacon.position - beacon.start
@@ -337,6 +369,7 @@ fn Receiver.start_afresh(edit self, beacon: Beacon) {
   @symbols_before = beacon.symbols_before
   @missed = codewords_begun(beacon.layout, elapsed) * beacon.layout.codeword
   @position = beacon.position
+  @last_beacon_at = beacon.position
   @joined_at = proof_only(beacon.position)
   @plan = proof_only(Plan.of(Beacon { ..beacon, ahead: none }))
   @wire = proof_only(fillers(beacon.position))
@@ -351,6 +384,7 @@ inline fn Receiver.accept(edit self, mark: Mark) {
   claim @plan == (old @plan).then(mark) and @position == old @position
   claim @progress() == (old self).progress() and @room() == (old self).room()
   claim @joined_at == old @joined_at and @wire == old @wire and @message == old @message
+  claim @last_beacon_at == old @last_beacon_at
 
   proof plan.one_more_mark(@plan, mark)
   @plan = proof_only(@plan.then(mark))
@@ -382,6 +416,7 @@ pub fn Receiver.receive(edit self, edit bytes: [u8], edit flags: [Bool]) -> Size
     invariant 0 <= count <= done <= bytes.size
       and @plan == old @plan
       and @joined_at == old @joined_at
+      and @last_beacon_at == old @last_beacon_at
     invariant @wire == old @wire + symbols(old bytes, old flags)[..done]
 
     // What's been returned is packed at the front, and what's still to be read is untouched.
@@ -414,6 +449,7 @@ fn Receiver.pass(edit self, edit bytes: [u8], edit flags: [Bool]) -> Size {
   claim result <= bytes.size and @plan == old @plan and @room() == (old self).room()
   claim @joined_at == old @joined_at and @wire == old @wire + symbols(old bytes, old flags)
   claim @message == old @message + symbols(bytes[result..], flags[result..])
+  claim @last_beacon_at == old @last_beacon_at
 
   // For as long as its delay, a new layout has only filler to give. Then come any symbols that
   // were missed.

@@ -52,13 +52,16 @@ data Visit { jump: u16?, places: u8, insists: Bool = false }
 fn check_visits(parts: [(Layout, Symbols)], visits: [Visit], chunk: Int) {
   (stream, account) = (record(parts), account_of(parts))
   var receiver = Receiver(parts[0].0, parts.map(part => part.0)), joined_at = 0
+  var last_beacon: Int? = none, has_heard_since = false
   for visit in visits {
     at = if visit.jump is some(jump) { Int(jump) % stream.beacons.size } else { receiver.position }
     beacon = stream.beacons[at]
 
     // Marks only come in time for the next place that's heard, so some may be due right here.
     given = stream.marks.count(mark => mark.at < receiver.position)
-    if visit.insists {
+    is_out_of_date = last_beacon is some(last) and (at < last or (at == last and has_heard_since))
+    if is_out_of_date { expect receiver.join(beacon) fails :out_of_date }
+    if visit.insists or is_out_of_date {
       receiver.join_afresh(beacon)
       joined_at = at
     } else if at == receiver.position {
@@ -70,6 +73,8 @@ fn check_visits(parts: [(Layout, Symbols)], visits: [Visit], chunk: Int) {
     }
 
     end = min(at + visit.places, stream.wire.size())
+    last_beacon = at
+    has_heard_since = end > at
     while receiver.position < end {
       from = receiver.position
       for mark in stream.marks { offer(edit receiver, mark) }
@@ -125,9 +130,12 @@ fn check_frames(parts: [(Layout, Symbols)], stream: Recording, arrivals: [Frame]
     // No place is heard twice or out of order, and no other frame is wasted.
     (beacon, heard_to) = (stream.beacons[frame.from], receiver.position)
     refusal = refusal_of(edit receiver, beacon)
-    expect (refusal is not none) == (frame.from < heard_to)
-    if refusal is not none { continue }
+    if frame.from < heard_to {
+      expect refusal == :out_of_date
+      continue
+    }
 
+    expect refusal is none
     if frame.from != heard_to { joined_at = frame.from }
     given = max(given, beacon.marks_before + Int(beacon.ahead is not none))
     loop {
@@ -290,6 +298,31 @@ test "a receiver that's in step keeps its mark, unless the beacon has one" {
   expect receiver.join(Beacon { ..midway(), ahead: mark }) == :in_step
   expect future(receiver) == future(told)
   expect receiver.follow(mark) fails :out_of_turn
+}
+
+test "a beacon is only out of date if nothing else is wrong with it, and changes nothing" {
+  var receiver = receiver_midway()
+  stale = Beacon { ..midway(), position: each(10, 11, 12) }
+  for (beacon, reason) in [
+    (stale, BadBeacon.out_of_date),
+    (Beacon { ..stale, layout: lines(), marks_before: 9 }, BadBeacon.out_of_date),
+    (Beacon { ..stale, ahead: Mark { number: 2, at: 21, next: helix() } }, BadBeacon.out_of_date),
+    (Beacon { ..stale, layout: Layout(3, :helical(1000)) }, BadBeacon.no_room),
+    (Beacon { ..stale, start: 13 }, BadBeacon.before_start),
+    (Beacon { ..stale, symbols_before: 11 }, BadBeacon.too_many_symbols),
+    (Beacon { ..stale, marks_before: 1 << 56 }, BadBeacon.too_many_marks),
+    (
+      Beacon { ..stale, ahead: Mark { number: 2, at: 20, next: helix() } },
+      BadBeacon.bad_mark(:misplaced),
+    ),
+    (Beacon { ..stale, position: 1 << 62, symbols_before: 11 }, BadBeacon.too_many_symbols),
+  ] {
+    expect refusal_of(edit receiver, beacon) == reason
+  }
+
+  // None of those has become the last beacon that was accepted.
+  expect receiver.join(Beacon { ..midway(), position: 12 }) fails :out_of_date
+  expect receiver.join(midway()) == :in_step and future(receiver) == future(receiver_midway())
 }
 
 test "a beacon's mark is judged as by a receiver at the beacon that holds none" {

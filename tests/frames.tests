@@ -1,11 +1,11 @@
 // Worked examples of a receiver that joins before each frame, on a link that mistreats frames.
 
-import interleave { Layout, Receiver }
+import interleave { Beacon, Layout, Receiver }
 import ../model { Symbols }
 import ./ends { Frame, Recording, record }
 
-// Where the joins were that started afresh or were refused, and each run of symbols that came back,
-// as the numbers of its first and last.
+// Where the joins were that started afresh or were out of date, and each run of symbols that came
+// back, as the numbers of its first and last.
 data Outcome { afresh: List<Int> = [], dropped: List<Int> = [], runs: List<(Int, Int)> = [] }
 
 // Joins before each frame, and expects each symbol that comes back to be the message's.
@@ -17,7 +17,8 @@ fn listen(
 ) -> Outcome {
   var outcome = Outcome {}
   for frame in frames {
-    joined = receiver.join(stream.beacons[frame.from]) catch _ {
+    joined = receiver.join(stream.beacons[frame.from]) catch reason {
+      expect reason == :out_of_date
       outcome.dropped.push(frame.from)
       continue
     }
@@ -74,6 +75,15 @@ test "a repeated frame is dropped, and each symbol comes back once" {
     == Outcome { dropped: [repeated * size], runs: [(0, 20_399)] }
 }
 
+test "a frame that's overtaken is dropped, as if it were lost" {
+  message = model.noise(20_400)
+  stream = record([(twelve_lines(), message)])
+  var receiver = Receiver(twelve_lines()), frames = frames_of(stream, 1000)
+  frames.swap(5, 6)
+  expect listen(edit receiver, stream, message, frames)
+    == Outcome { afresh: [6000], dropped: [5000], runs: [(0, 2755), (6120, 20_399)] }
+}
+
 test "insisting on a fresh start keeps two senders' symbols apart" {
   (first, second) = (model.noise(20_400), model.noise(20_400, seed: 2))
   (usual, standby) = (record([(twelve_lines(), first)]), record([(twelve_lines(), second)]))
@@ -84,4 +94,31 @@ test "insisting on a fresh start keeps two senders' symbols apart" {
   expect standby.beacons[5000] == usual.beacons[5000]
   receiver.join_afresh(standby.beacons[5000])
   expect listen(edit receiver, standby, second, frames[5..]) == Outcome { runs: [(5100, 20_399)] }
+}
+
+test "a sender that restarts is out of date until the caller insists" {
+  (first, second) = (model.noise(20_400), model.noise(20_400, seed: 2))
+  (before, after) = (record([(twelve_lines(), first)]), record([(twelve_lines(), second)]))
+  frames = frames_of(before, 1000)
+  var receiver = Receiver(twelve_lines())
+  expect listen(edit receiver, before, first, frames[..7]) == Outcome { runs: [(0, 4755)] }
+  expect receiver.join(after.beacons[0]) fails :out_of_date
+
+  receiver.join_afresh(after.beacons[0])
+  expect after.play(edit receiver, 1000) == Symbols {}
+  expect receiver.join(after.beacons[0]) fails :out_of_date
+  expect receiver.join_afresh(Beacon { ..after.beacons[0], position: (1 << 62) + 1 }) fails :too_far
+  expect listen(edit receiver, after, second, frames[1..]) == Outcome { runs: [(0, 20_399)] }
+}
+
+test "a damaged beacon that was believed puts true ones out of date, until the caller insists" {
+  message = model.noise(20_400)
+  stream = record([(twelve_lines(), message)])
+  frames = frames_of(stream, 1000)
+  var receiver = Receiver(twelve_lines())
+  expect receiver.join(Beacon { ..stream.beacons[3000], position: 3000 + (1 << 40) }) == :afresh
+  expect listen(edit receiver, stream, message, frames[4..6]) == Outcome { dropped: [4000, 5000] }
+
+  receiver.join_afresh(stream.beacons[6000])
+  expect listen(edit receiver, stream, message, frames[6..]) == Outcome { runs: [(6120, 20_399)] }
 }

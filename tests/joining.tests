@@ -1,8 +1,8 @@
 // Worked examples of joining a stream at a beacon.
 
-import interleave { Beacon, Layout, Mark, Receiver }
+import interleave { Beacon, Layout, Mark, Receiver, Sender }
 import ../model { Symbols }
-import ./ends { Recording, letters, receive, record }
+import ./ends { Recording, drain, letters, receive, record, send }
 
 fn three_lines() -> Layout { Layout(5, :staggered(3, 1)) }
 
@@ -58,7 +58,13 @@ test "a late joiner of blocks gets the codewords that it heard whole" {
   expect stream.play_rest(edit receiver) == letters(expected)
 
   // It has now reached the end of the wire, and goes back.
-  expect receiver.join(stream.beacons[3]) == :afresh
+  if at < 3 {
+    expect receiver.join(stream.beacons[3]) == :afresh
+  } else {
+    expect receiver.join(stream.beacons[3]) fails :out_of_date
+    receiver.join_afresh(stream.beacons[3])
+  }
+
   expect stream.play_rest(edit receiver) == letters("DEFGHIJKL")
 }
 
@@ -148,6 +154,35 @@ test "a receiver that has read past a missed mark starts afresh in the next layo
 
   expect receiver.join(beacon) == :afresh and receiver.progress() == 10
   expect stream.play_rest(edit receiver) == letters("NOP")
+}
+
+test "a receiver's first beacon isn't out of date, however much it has heard" {
+  stream = dealt()
+  var receiver = Receiver(three_lines())
+  _ = stream.play(edit receiver, 8)
+  expect receiver.join(stream.beacons[0]) == :afresh
+  expect stream.play_rest(edit receiver) == letters("ABCDEFGHIJKLMNO")
+}
+
+test "beacons at one position aren't out of date until a place is heard" {
+  straight = Layout(3, :rectangular(1))
+  var sender = Sender(straight, [helix()]), wire = send(edit sender, letters("ABC"))
+  before = sender.beacon()
+  _ = sender.change(helix())
+  after = sender.beacon()
+  wire.extend(send(edit sender, letters("DEF")))
+  sender.finish()
+  wire.extend(drain(edit sender, 9))
+  expect wire == letters("ABCD.E.F") and before.position == 3 and after.position == 3
+
+  var receiver = Receiver(straight, [helix()])
+  expect receive(edit receiver, wire.part(0, 3), 9) == letters("ABC")
+  expect receiver.join(before) == :in_step
+  expect receiver.receive(edit wire.bytes[..0], edit wire.flags[..0]) == 0
+  expect receiver.join(before) == :in_step
+  expect receiver.join(after) == :afresh
+  expect receive(edit receiver, wire.part(3, 8), 9) == letters("DEF")
+  expect receiver.join(after) fails :out_of_date
 }
 
 test "a join before each frame costs nothing on a clean link, and mends a slip" {
