@@ -3,12 +3,14 @@
 // They hold for any two ends, and so after any calls in any order, with chunks of any size.
 
 import ./beacon { Beacon }
+import ./mark { Mark, WirePosition }
 import ./meaning
 import ./plan { Plan }
 import ./grid
 import ./proofs/joins
 import ./receiver { Receiver }
 import ./sender { Sender }
+import ./symbol { symbols }
 
 // What's asked of the caller: both ends began with one layout, or the receiver last started afresh
 // at one of the sender's beacons. It has been given the sender's marks since then in time, and it
@@ -148,6 +150,90 @@ pub proof fn stays_in_step(from: Sender, to: Receiver) {
   joins.the_rest_agrees(from.plan.up_to(passed), to.plan.marks_before)
 }
 
+// The state of a receiver that has joined before each undamaged frame. Frames begin at `starts`,
+// and each of those that it has gone beyond is out of date.
+pub spec fn is_listening(from: Sender, to: Receiver, starts: [WirePosition]) -> Bool {
+  are_in_step(from, to)
+    and (every at in to.joined_at..to.position { to.wire[at] == from.wire[at] })
+    and every start in starts { start >= to.position or to.is_past(start) }
+}
+
+pub proof fn listens_from_the_start(from: Sender, to: Receiver, starts: [WirePosition]) {
+  require to.plan == Plan { first: from.plan.first }, to.position == 0
+
+  claim is_listening(from, to, starts)
+}
+
+// A beacon lacks no mark up to the end of its frame, if the sender makes no change before there.
+pub proof fn covers_its_frame(opening: Sender, from: Sender, end: Int) {
+  spec made = opening.plan.marks.size
+
+  require made <= from.plan.marks.size, opening.plan == from.plan.up_to(made), end <= from.position
+  require made == from.plan.marks.size
+    or end + opening.plan.layout().delay <= from.plan.marks[made].at
+
+  claim is_true_until(from, Plan.of(opening.beacon()), end)
+}
+
+// Whichever frame comes next, the symbols that it brings back are right, and come after all those
+// that came back before. So it goes on, through any losses, repeats and reordering.
+pub fn survives_any_frame(
+  from: Sender,
+  edit to: Receiver,
+  starts: [WirePosition],
+  beacon: Beacon,
+  edit bytes: [u8],
+  edit flags: [Bool],
+) -> Size {
+  spec end = beacon.position + bytes.size
+
+  proved require is_listening(from, to, starts), is_true_until(from, Plan.of(beacon), end)
+  proved require flags.size == bytes.size, symbols(bytes, flags) == from.wire[beacon.position..end]
+  proved require starts.has(beacon.position)
+  proved require every start in starts { start <= beacon.position or start >= end }
+
+  claim succeeds and is_listening(from, to, starts) and result <= bytes.size
+  claim (old to).progress() <= to.progress() - result and to.progress() <= from.message.size
+  claim symbols(bytes[..result], flags[..result])
+    == from.message[to.progress() - result..to.progress()]
+
+  // No frame is wasted, unless the receiver couldn't join it even by insisting.
+  claim if beacon.position >= old to.position
+      and (old to).objection_to_joining_afresh(beacon) is none {
+    to.position == end
+  }
+
+  spec heard_to = to.position
+  proof comes_back_when_due(from, to)
+  proof keeps_a_true_mark(from, to, beacon, end)
+  proof takes_a_true_mark(from, to, beacon, end)
+  _ = to.join(beacon) catch _ { return 0 }
+  prove is_true_until(from, to.plan, end) and heard_to <= to.position
+  proof agree_on_what_is_due(from, to)
+  proof plan.due_never_falls(from.plan, heard_to, to.position)
+  count = to.receive(edit bytes, edit flags)
+  proof comes_back_when_due(from, to)
+  proof comes_back_in_order(from, to)
+  count
+}
+
+// Marks may also be given between frames.
+pub fn listens_after_a_mark(from: Sender, edit to: Receiver, starts: [WirePosition], mark: Mark) {
+  proved require is_listening(from, to, starts), from.plan.marks.get(mark.number) == mark
+
+  claim is_listening(from, to, starts) and to.progress() == (old to).progress()
+
+  proof agree_on_what_is_due(from, to)
+  prove if mark.number == to.plan.mark_count() {
+    is_true_until(from, to.plan.then(mark), to.position)
+  } by {
+    learns_a_mark(from, to.plan, to.position)
+  }
+
+  to.follow(mark)
+  proof agree_on_what_is_due(from, to)
+}
+
 // If all the damage is in one burst, a codeword whose layout survives such a burst comes back with
 // no more wrong symbols than the code can mend. The codeword begins at index `first` of the stream.
 pub proof fn burst_can_be_mended(
@@ -248,6 +334,26 @@ proof fn keeps_a_true_mark(from: Sender, to: Receiver, beacon: Beacon, until: In
     prove held == from.plan.marks[beacon.marks_before]
     learns_a_mark(from, Plan.of(beacon), until)
     prove Plan.of(Beacon { ..beacon, ahead: held }) == Plan.of(beacon).then(held)
+  }
+}
+
+proof fn takes_a_true_mark(from: Sender, to: Receiver, beacon: Beacon, until: Int) {
+  require are_in_step(from, to), is_true_until(from, Plan.of(beacon), until)
+
+  claim if to.agrees_with(beacon) {
+    is_true_until(
+      from,
+      if beacon.ahead is some(mark) { to.running().then(mark) } else { to.plan },
+      until,
+    )
+  }
+
+  runs_a_true_stretch(from, to)
+  passed = to.running().mark_count()
+  if to.agrees_with(beacon) and passed < from.plan.marks.size {
+    learns_a_mark(from, to.running(), to.position)
+    if passed + 1 < from.plan.marks.size { marks_are_in_order(from.plan, passed, passed + 1) }
+    if beacon.ahead is some(mark) { prove mark == from.plan.marks[passed] }
   }
 }
 

@@ -410,6 +410,7 @@ pub fn Receiver.receive(edit self, edit bytes: [u8], edit flags: [Bool]) -> Size
   claim result <= bytes.size and @position == old @position + bytes.size
   claim @wire == old @wire + symbols(old bytes, old flags)
   claim @message == old @message + symbols(bytes[..result], flags[..result])
+  claim (old self).progress() <= @progress() - result
 
   var count = 0, done = 0
   while done < bytes.size {
@@ -417,6 +418,7 @@ pub fn Receiver.receive(edit self, edit bytes: [u8], edit flags: [Bool]) -> Size
       and @plan == old @plan
       and @joined_at == old @joined_at
       and @last_beacon_at == old @last_beacon_at
+    invariant (old self).progress() <= @progress() - count
     invariant @wire == old @wire + symbols(old bytes, old flags)[..done]
 
     // What's been returned is packed at the front, and what's still to be read is untouched.
@@ -450,6 +452,7 @@ fn Receiver.pass(edit self, edit bytes: [u8], edit flags: [Bool]) -> Size {
   claim @joined_at == old @joined_at and @wire == old @wire + symbols(old bytes, old flags)
   claim @message == old @message + symbols(bytes[result..], flags[result..])
   claim @last_beacon_at == old @last_beacon_at
+  claim (old self).progress() <= @progress() - (bytes.size - result)
 
   // For as long as its delay, a new layout has only filler to give. Then come any symbols that
   // were missed.
