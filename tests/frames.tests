@@ -59,6 +59,20 @@ test "a lost frame doesn't undo a mark that was followed early" {
     == Outcome { afresh: [1500], runs: [(1530, 6119)] }
 }
 
+test "beacons carry the mark if a frame begins straight after the change" {
+  message = model.noise(6120)
+  stream = deepened(message)
+  var frames = stream.frames([0, 1500, 2040, 3540, 5040, 6540])
+  var receiver = Receiver(shallow(), [deep()])
+  expect listen(edit receiver, stream, message, frames) == Outcome { runs: [(0, 6119)] }
+
+  // If that frame is lost, so is the mark, but the next beacon is past it.
+  _ = frames.remove(2)
+  receiver = Receiver(shallow(), [deep()])
+  expect listen(edit receiver, stream, message, frames)
+    == Outcome { afresh: [3540], runs: [(0, 1785), (3315, 6119)] }
+}
+
 fn twelve_lines() -> Layout { Layout(204, :staggered(12, 17)) }
 
 fn frames_of(stream: Recording, size: Int) -> List<Frame> {
