@@ -8,6 +8,7 @@ import ./meaning
 import ./plan { Plan }
 import ./grid
 import ./proofs/joins
+import ./proved
 import ./receiver { Receiver }
 import ./sender { Sender }
 import ./symbol { symbols }
@@ -268,6 +269,23 @@ pub proof fn burst_can_be_mended(
   }
 
   prove meaning.damage(n, shape, hit.number, hit.from, burst) <= strength
+}
+
+// No codeword is touched by two bursts that have its layout's delay plus its length, less one, of
+// clean places between them. The codeword begins at index `first`, and the bursts hit `a` and `b`.
+pub proof fn far_bursts_never_add_up(from: Sender, first: Int, a: Int, b: Int) {
+  spec carrier = from.plan.carrying(first)
+  spec n = carrier.layout().codeword
+
+  require first >= 0, (first - carrier.before()) % n == 0
+  require first <= a < first + n, first <= b < first + n
+
+  spec between = from.plan.place(b) - from.plan.place(a) - 1
+  claim between < carrier.layout().delay + n - 1
+
+  codeword_is_whole(from.plan, first)
+  proved.is_in_time(carrier.layout(), a - carrier.before())
+  proved.is_in_time(carrier.layout(), b - carrier.before())
 }
 
 // Whether the symbol at an index has come back, and isn't the one that was sent.

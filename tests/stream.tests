@@ -153,6 +153,31 @@ test "no burst beats the code, wherever it lands, even on a change" {
   }
 }
 
+// Returns the codeword of each symbol that comes back damaged, if these places are.
+fn codewords_hit(layout: Layout, codewords: Int, damaged: [Int]) -> List<Int> {
+  var receiver = Receiver(layout), wire = model.filler(codewords * layout.codeword + layout.delay)
+  for at in damaged { wire.flags[at] = true }
+
+  var hit = List<Int>()
+  for index, is_doubted in receive(edit receiver, wire, 1000).flags {
+    if is_doubted { hit.push(index / layout.codeword) }
+  }
+
+  hit
+}
+
+test "DVB's codewords need 2,447 clean places between bursts, and no more" {
+  dvb = Layout(204, :staggered(12, 17))
+  expect dvb.delay + dvb.codeword - 1 == 2447
+  expect codewords_hit(dvb, 1, [0, 2447]) == [0, 0]
+
+  // The layout repeats with each codeword, and is full of them from its delay on.
+  for at in 2244..2244 + 204 {
+    hit = codewords_hit(dvb, 24, [at, at + 2448])
+    expect hit.size == 2 and hit[0] != hit[1]
+  }
+}
+
 // The ends keep histories for their proofs, so they can only be compared by what they go on to do.
 fn rest_of_wire(take sender: Sender) -> (Symbols, Int) {
   var wire = drain(edit sender, 4)
