@@ -1,5 +1,5 @@
-// Streams through deep layouts and their changes, over a link that loses whole frames. The receiver
-// is given no marks, only each frame's beacon.
+// Streams through deep layouts and their changes, over a link that loses and repeats whole frames.
+// The receiver is given no marks, only each frame's beacon.
 
 import interleave { Beacon, Joined, Layout, Receiver, Sender }
 
@@ -35,6 +35,10 @@ fn Link.carry(edit self, beacon: Beacon, edit bytes: [u8], edit flags: [Bool]) {
 
   if count > 0 { @next = first + count }
   @returned += count
+
+  // The frame then arrives again.
+  _ = @receiver.join(beacon) catch :out_of_date { return }
+  panic("the frame at {beacon.position} was accepted twice")
 }
 
 fn main() {
