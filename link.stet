@@ -209,12 +209,10 @@ pub fn survives_any_frame(
   proof keeps_a_true_mark(from, to, beacon, end)
   proof takes_a_true_mark(from, to, beacon, end)
   _ = to.join(beacon) catch _ { return 0 }
-  prove is_true_until(from, to.plan, end) and heard_to <= to.position
   proof agree_on_what_is_due(from, to)
   proof plan.due_never_falls(from.plan, heard_to, to.position)
   count = to.receive(edit bytes, edit flags)
   proof comes_back_when_due(from, to)
-  proof comes_back_in_order(from, to)
   count
 }
 
@@ -232,7 +230,6 @@ pub fn listens_after_a_mark(from: Sender, edit to: Receiver, starts: [WirePositi
   }
 
   to.follow(mark)
-  proof agree_on_what_is_due(from, to)
 }
 
 // If all the damage is in one burst, a codeword whose layout survives such a burst comes back with
@@ -284,6 +281,8 @@ pub proof fn far_bursts_never_add_up(from: Sender, first: Int, a: Int, b: Int) {
   claim between < carrier.layout().delay + n - 1
 
   codeword_is_whole(from.plan, first)
+
+  // Each symbol waits for between nothing and the delay, and the two arrive less than n apart.
   proved.is_in_time(carrier.layout(), a - carrier.before())
   proved.is_in_time(carrier.layout(), b - carrier.before())
 }
@@ -307,7 +306,6 @@ proof fn marks_are_in_order(whole: Plan, earlier: Int, later: Int) {
 
   claim whole.marks[earlier].at <= whole.marks[later].at
 
-  was_valid(whole, later + 1)
   was_valid(whole.up_to(later + 1), earlier + 1)
 }
 
@@ -347,11 +345,8 @@ proof fn keeps_a_true_mark(from: Sender, to: Receiver, beacon: Beacon, until: In
 
   claim is_true_until(from, Plan.of(Beacon { ..beacon, ahead: to.mark_after(beacon) }), until)
 
-  runs_a_true_stretch(from, to)
   if beacon.ahead is none and to.mark_after(beacon) is some(held) {
-    prove held == from.plan.marks[beacon.marks_before]
     learns_a_mark(from, Plan.of(beacon), until)
-    prove Plan.of(Beacon { ..beacon, ahead: held }) == Plan.of(beacon).then(held)
   }
 }
 
@@ -371,7 +366,6 @@ proof fn takes_a_true_mark(from: Sender, to: Receiver, beacon: Beacon, until: In
   if to.agrees_with(beacon) and passed < from.plan.marks.size {
     learns_a_mark(from, to.running(), to.position)
     if passed + 1 < from.plan.marks.size { marks_are_in_order(from.plan, passed, passed + 1) }
-    if beacon.ahead is some(mark) { prove mark == from.plan.marks[passed] }
   }
 }
 

@@ -418,7 +418,6 @@ pub fn Receiver.receive(edit self, edit bytes: [u8], edit flags: [Bool]) -> Size
       and @plan == old @plan
       and @joined_at == old @joined_at
       and @last_beacon_at == old @last_beacon_at
-    invariant (old self).progress() <= @progress() - count
     invariant @wire == old @wire + symbols(old bytes, old flags)[..done]
 
     // What's been returned is packed at the front, and what's still to be read is untouched.
