@@ -1,7 +1,7 @@
 # Notes
 
 ## Open questions about the spec
-None.
+- Should a beacon from just before a change with no delay undo that change? If the receiver has followed the mark early and heard up to it, it has already changed. That beacon isn't out of date, and has one mark fewer, so the receiver starts afresh in the old layout, without the mark. The frame's symbols then come back wrong and unflagged, even on a perfect link. For now that stands, and README.md says to ask for the beacon after the change.
 
 ## Rules that must always hold
 1. Whatever the sizes of my chunks, every symbol I send comes back once, in order and with its doubt flag, even across a layout change. A receiver that starts afresh at a beacon keeps rule 8 from there on instead.
