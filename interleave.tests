@@ -125,6 +125,11 @@ test "a request is only refused for memory if it would be met without that limit
   expect design(Needs { ..needs, delay_limit: 2000 }) fails :over_delay_limit
 }
 
+test "a refusal for memory reads as a sentence" {
+  expect "{Refusal.over_memory_limit}"
+    == "every layout that meets the other needs is over the memory limit"
+}
+
 test "a memory limit of 0 allows only layouts with no delay" {
   needs = Needs { codeword: 255, strength: 16, burst: 16, delay_limit: 0, memory_limit: 0 }
   expect design(needs).shape == :rectangular(1)

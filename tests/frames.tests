@@ -2,7 +2,7 @@
 
 import interleave { Beacon, Layout, Receiver }
 import ../model { Symbols }
-import ./ends { Frame, Recording, record }
+import ./ends { Frame, Recording, receive, record }
 
 // Where the joins were that started afresh or were out of date, and each run of symbols that came
 // back, as the numbers of its first and last.
@@ -135,4 +135,45 @@ test "a damaged beacon that was believed puts true ones out of date, until the c
 
   receiver.join_afresh(stream.beacons[6000])
   expect listen(edit receiver, stream, message, frames[6..]) == Outcome { runs: [(6120, 20_399)] }
+}
+
+test "a lost frame that's filled with doubted symbols is spread as a burst is" {
+  message = Symbols { ..model.noise(20_400), flags: List.filled(20_400, false) }
+  stream = record([(twelve_lines(), message)])
+  var receiver = Receiver(twelve_lines())
+  expect receiver.join(stream.beacons[0]) == :in_step
+
+  var received = stream.play(edit receiver, 5000)
+  doubted = Symbols { ..model.filler(96), flags: List.filled(96, true) }
+  received.extend(receive(edit receiver, doubted, 96))
+  expect receiver.join(stream.beacons[5096]) == :in_step
+  expect receiver.join(stream.beacons[5000]) fails :out_of_date
+  received.extend(stream.play_rest(edit receiver))
+
+  expect received.size() == 20_400 and received.flags.count(flag => flag) == 96
+  expect received.flags.chunks(204).all(word => word.count(flag => flag) <= 8)
+  for at, byte in received.bytes { expect received.flags[at] or byte == message.bytes[at] }
+
+  // Without the filling, the same loss costs every codeword that was on its way.
+  receiver = Receiver(twelve_lines())
+  frames = stream.frames([0, 5000, 5096])
+  expect listen(edit receiver, stream, message, [frames[0], frames[2]])
+    == Outcome { afresh: [5096], runs: [(0, 2755), (5100, 20_399)] }
+}
+
+test "frames that are lost regularly can leave little, or nothing at all" {
+  message = model.noise(20_400)
+  stream = record([(twelve_lines(), message)])
+  for (period, runs) in [
+    (3, List<(Int, Int)>()),
+    (
+      4,
+      [(0, 755), (4080, 4755), (8160, 8755), (12_036, 12_755), (16_116, 16_755), (20_196, 20_399)],
+    ),
+  ] {
+    var receiver = Receiver(twelve_lines())
+    arrivals = frames_of(stream, 1000).filter(frame => (frame.from / 1000 + 1) % period != 0)
+    expect listen(edit receiver, stream, message, arrivals).runs == runs
+    expect receiver.progress() == 20_400
+  }
 }

@@ -1,6 +1,6 @@
 // Worked examples of joining a stream at a beacon.
 
-import interleave { Beacon, Layout, Mark, Receiver, Sender }
+import interleave { BadBeacon, Beacon, Joined, Layout, Mark, Receiver, Sender }
 import ../model { Symbols }
 import ./ends { Recording, drain, letters, receive, record, send }
 
@@ -253,4 +253,33 @@ test "a damaged beacon is refused with its reason, and changes nothing" {
 
   received.extend(stream.play_rest(edit receiver))
   expect received == letters("ABCDEFGHIJKLMNO")
+}
+
+test "a beacon from just before a change with no delay undoes it, if its mark came early" {
+  straight = Layout(3, :rectangular(1))
+  stream = record([(straight, letters("ABC")), (helix(), letters("DEF"))])
+  expect stream.wire == letters("ABCD.E.F") and stream.marks[0].at == 3
+
+  var sender = Sender(straight, [helix()])
+  _ = send(edit sender, letters("ABC"))
+  (before, after) = (sender.beacon(), stream.beacons[3])
+  (is_early, beacon, joined, layout, expected) = each(
+    (true, after, Joined.in_step, helix(), "DEF"),
+    (true, before, Joined.afresh, straight, "D.E.F"),
+    (false, before, Joined.in_step, straight, "DEF"),
+  )
+
+  var receiver = Receiver(straight, [helix()])
+  if is_early { receiver.follow(stream.marks[0]) }
+  expect stream.play(edit receiver, 3) == letters("ABC")
+  expect receiver.join(beacon) == joined and receiver.layout() == layout
+  if not is_early { receiver.follow(stream.marks[0]) }
+  expect stream.play_rest(edit receiver) == letters(expected)
+}
+
+test "a beacon's refusal reads as a sentence, with the reason for a bad mark" {
+  expect "{BadBeacon.out_of_date}" == "the beacon's frame is a repeat, or came after a later one"
+  expect "{BadBeacon.bad_mark(:misplaced)}"
+    == "the beacon's mark can't be followed: "
+      + "the mark isn't at a place where the current layout can end"
 }

@@ -2,7 +2,7 @@
 
 import interleave { Layout, Mark, Needs, Receiver, Sender }
 import ../model { Symbols }
-import ./ends { Small, Stretch, drain, letters, receive, send }
+import ./ends { Small, Stretch, drain, letters, receive, record, send }
 
 test "a message of any length comes back whole, with no filler" {
   size = each(0, 1, 5, 6, 7, 100)
@@ -72,6 +72,14 @@ test "the dealing to uneven lines doesn't restart at a codeword" {
   expect receive(edit receiver, wire, 4) == letters("ABCDEFGHIJ")
 }
 
+test "idle places after a stream's end come back as symbols" {
+  layout = Layout(5, :staggered(3, 1))
+  stream = record([(layout, letters("ABCDEFGHIJ"))])
+  var receiver = Receiver(layout)
+  expect stream.wire.size() == 16 and stream.play_rest(edit receiver) == letters("ABCDEFGHIJ")
+  expect receive(edit receiver, letters("xyz"), 3) == letters(".y.") and receiver.progress() == 13
+}
+
 test "the dealing to uneven lines starts afresh after a change" {
   layout = Layout(5, :staggered(3, 1))
   var sender = Sender(layout), receiver = Receiver(layout)
@@ -85,6 +93,28 @@ test "the dealing to uneven lines starts afresh after a change" {
   expect mark.at == 11 and wire == letters("A..DB..EC..F..IG..JH..")
   receiver.follow(mark)
   expect receive(edit receiver, wire, 4) == letters("ABCDEFGHIJ")
+}
+
+test "changes with nothing sent between them are followed one at a time" {
+  (lines, helix) = (Layout(5, :staggered(3, 1)), Layout(3, :helical(2)))
+  stream = record([
+    (lines, letters("ABCDE")),
+    (helix, Symbols {}),
+    (Layout(3, :rectangular(1)), Symbols {}),
+    (helix, letters("FGH")),
+  ])
+
+  expect stream.marks.map(mark => mark.at) == [11, 13, 13]
+  expect stream.wire == letters("A..DB..EC....F.G.H")
+
+  var receiver = Receiver(lines, [helix])
+  receiver.follow(stream.marks[0])
+  expect stream.play(edit receiver, 11) == letters("ABCDE")
+  receiver.follow(stream.marks[1])
+  expect receiver.follow(stream.marks[2]) fails :too_soon
+  expect stream.play(edit receiver, 13) == Symbols {}
+  receiver.follow(stream.marks[2])
+  expect stream.play_rest(edit receiver) == letters("FGH") and receiver.progress() == 8
 }
 
 test "every symbol comes back once and in order across changes" (
@@ -241,4 +271,15 @@ test "an end has room for its largest layout, and for nothing larger" {
   expect sender.change(too_large) fails :no_room
   expect receiver.follow(Mark { number: 0, at: first.delay, next: too_large }) fails :no_room
   expect receiver.follow(sender.change(largest)) succeeds
+}
+
+test "a memory limit reserves no room for a later layout" {
+  needs = Needs { codeword: 255, strength: 16, burst: 32, delay_limit: 3000, memory_limit: 8192 }
+  (calm, stormy) = (interleave.design(needs), interleave.design(Needs { ..needs, burst: 48 }))
+  expect calm.shape == :staggered(2, 128) and interleave.buffer_size(calm) == 4906
+  expect stormy.shape == :staggered(3, 85) and interleave.buffer_size(stormy) == 5222
+
+  var cramped = Sender(calm), roomy = Sender(calm, later: [stormy])
+  expect cramped.change(stormy) fails :no_room
+  expect roomy.change(stormy).at == 256
 }
