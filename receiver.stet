@@ -386,17 +386,27 @@ inline fn Receiver.accept(edit self, mark: Mark) {
   claim @joined_at == old @joined_at and @wire == old @wire and @message == old @message
   claim @last_beacon_at == old @last_beacon_at
 
-  proof plan.one_more_mark(@plan, mark)
-  @plan = proof_only(@plan.then(mark))
   if mark.at == @position {
-    @symbols_before += @position - @start - @shuffler.layout.delay
-    @missed = 0
-    @shuffler.restart(mark.next)
-    @marks_passed = next_number(@marks_passed)
-    @start = @position
+    @change_layouts(mark)
   } else {
+    proof plan.one_more_mark(@plan, mark)
+    @plan = proof_only(@plan.then(mark))
     @ahead = mark
   }
+}
+
+// Begins the next layout, at a mark that the wire has just reached. A receiver never holds such a
+// mark, so it's passed in.
+inline fn Receiver.change_layouts(edit self, mark: Mark) {
+  proved require @objection_to(mark) is none, mark.at == @position
+
+  proof plan.one_more_mark(@plan, mark)
+  @plan = proof_only(@plan.then(mark))
+  @symbols_before += @position - @start - @shuffler.layout.delay
+  @missed = 0
+  @shuffler.restart(mark.next)
+  @marks_passed = next_number(@marks_passed)
+  @start = @position
 }
 
 // Takes any number of symbols from the wire, overwrites the first of them with the sender's symbols
@@ -472,12 +482,9 @@ fn Receiver.pass(edit self, edit bytes: [u8], edit flags: [Bool]) -> Size {
   }
 
   if @ahead is some(mark) and mark.at == @position {
-    @symbols_before += @position - @start - @shuffler.layout.delay
-    @missed = 0
-    @shuffler.restart(mark.next)
+    @plan = proof_only(running)
     @ahead = none
-    @marks_passed = next_number(@marks_passed)
-    @start = @position
+    @change_layouts(mark)
   }
 
   dropped
