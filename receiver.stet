@@ -62,14 +62,16 @@ pub type Receiver {
   // How many of the current layout's first symbols aren't returned, as it was joined too late for
   // their codewords.
   missed: Total = 0,
-  // The position of the last beacon that it accepted.
+  // The position of the last beacon that it accepted, whether it was in step or started afresh.
   last_beacon_at: WirePosition? = none,
   // The position of the next place on the wire.
   pub readonly position: WirePosition = 0,
-  // Where it last started afresh. The rest are since then: its first layout and the marks that it
-  // has accepted, all that it has taken, after filler for the places before, and all that it has
-  // returned.
+
+  // The rest is its history, which only claims can read. That begins where it last started afresh,
+  // or at 0. A join that's in step doesn't move `joined_at`, whose name callers' claims rely on.
   pub readonly joined_at: ProofOnly<WirePosition> = proof_only(0),
+  // Its first layout since then and the marks that it has accepted, all that it has taken, after
+  // filler for the places before, and all that it has returned.
   pub readonly plan: ProofOnly<Plan>,
   pub readonly wire: ProofOnly<List<Symbol>> = proof_only([]),
   pub readonly message: ProofOnly<List<Symbol>> = proof_only([]),
@@ -264,25 +266,15 @@ pub fn Receiver.join(edit self, beacon: Beacon) -> Joined fails BadBeacon {
   }
 
   @check_beacon(beacon)
+  if @is_out_of_date(beacon) { fail :out_of_date }
 
-  // It isn't enough that a beacon is behind the receiver, which may have heard a place twice.
-  if @last_beacon_at is some(last) and beacon.position <= last and beacon.position < @position {
-    fail :out_of_date
+  if beacon.position == @position and @is_same_stretch(beacon) {
+    @stay_in_step(beacon)
+    :in_step
+  } else {
+    @start_afresh(Beacon { ..beacon, ahead: @mark_for_fresh_start(beacon) })
+    :afresh
   }
-
-  if beacon != Beacon { ..@point(), ahead: beacon.ahead } {
-    @start_afresh(Beacon { ..beacon, ahead: beacon.ahead else @mark_to_keep(beacon) })
-    return :afresh
-  }
-
-  @last_beacon_at = beacon.position
-  if beacon.ahead is some(mark) {
-    @plan = proof_only(@running())
-    @ahead = none
-    @accept(mark)
-  }
-
-  :in_step
 }
 
 // Starts afresh at a beacon even if it's in step or out of date, and keeps no mark but the
@@ -320,11 +312,27 @@ fn Receiver.check_beacon(self, beacon: Beacon) fails BadBeacon {
   }
 }
 
+// Whether the beacon's frame is a repeat, or has been overtaken. It isn't enough that a beacon is
+// behind the receiver, which may have heard a place twice.
+fn Receiver.is_out_of_date(self, beacon: Beacon) -> Bool {
+  @last_beacon_at is some(last) and beacon.position <= last and beacon.position < @position
+}
+
+// Whether a beacon is from the stretch of the stream that the receiver is in, which is one layout's
+// run from its start to the next mark. The position and the mark ahead don't count, since they
+// change within a stretch.
+fn Receiver.is_same_stretch(self, beacon: Beacon) -> Bool {
+  beacon.layout == @layout()
+    and beacon.start == @start
+    and beacon.marks_before == @marks_passed
+    and beacon.symbols_before == @symbols_before
+}
+
 // A mark can come before the sender's beacons have it, so a beacon without one doesn't cancel it.
-fn Receiver.mark_to_keep(self, beacon: Beacon) -> Mark? {
+fn Receiver.mark_for_fresh_start(self, beacon: Beacon) -> Mark? {
+  if beacon.ahead is not none { return beacon.ahead }
   held = try @ahead
-  is_same_stretch = @point() == Beacon { ..beacon, position: @position, ahead: held }
-  if is_same_stretch and beacon.position <= held.at { held } else { none }
+  if @is_same_stretch(beacon) and beacon.position <= held.at { held } else { none }
 }
 
 // Where the receiver takes the stream to have got to.
@@ -350,6 +358,19 @@ fn Receiver.check_mark(self, point: Beacon, mark: Mark) fails BadMark {
   carried = mark.at - point.start - point.layout.delay
   if carried < 0 or carried % point.layout.codeword != 0 { fail :misplaced }
   if not @shuffler.has_room_for(mark.next) { fail :no_room }
+}
+
+// Notes a beacon that has been checked and agrees with it. The beacon's mark replaces any that's
+// held.
+inline fn Receiver.stay_in_step(edit self, beacon: Beacon) {
+  proved require @objection_to_joining_afresh(beacon) is none, @agrees_with(beacon)
+
+  @last_beacon_at = beacon.position
+  if beacon.ahead is some(mark) {
+    @plan = proof_only(@running())
+    @ahead = none
+    @accept(mark)
+  }
 }
 
 // Forgets all that it knows, and takes the word of a beacon that has been checked.
