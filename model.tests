@@ -87,6 +87,9 @@ pub fn worst_damage(places: [Int?], codeword: Int, burst: Int) -> Int {
   worst
 }
 
+// How many places an old stream has run for. The fastest link takes 95 years to reach the most.
+pub type Age = Int where 0 <= it <= 9_000_000_000_000_000_000
+
 // Some symbols and their doubt flags.
 pub data Symbols { bytes: List<u8> = [], flags: List<Bool> = [] }
 

@@ -1,4 +1,4 @@
-import ./model
+import ./model { Age }
 
 // No test can wait for a link to grow old, so this sets the counts that a change there would leave.
 fn receiver_from(position: Int, layout: Layout) -> Receiver {
@@ -11,9 +11,6 @@ test "a receiver carries on past 2^56 symbols" {
   count = receiver.receive(edit wire.bytes, edit wire.flags)
   expect wire.part(0, count) == model.noise(6)
 }
-
-// The fastest link takes 95 years to get this far.
-type Age = Int where 0 <= it <= 9_000_000_000_000_000_000
 
 test "a receiver of any age receives and follows marks as a new one does" (age: Age, pick: u8) {
   choices = model.layouts(6, 5)

@@ -1,4 +1,4 @@
-import ./model
+import ./model { Age }
 
 // No test can wait for a link to grow old, so this sets the counts that a change there would leave.
 fn sender_from(position: Int, layout: Layout) -> Sender {
@@ -11,9 +11,6 @@ test "a sender carries on past 2^56 symbols" {
   sender.send(edit wire.bytes, edit wire.flags)
   expect wire == model.sent(layout, model.noise(6)).part(0, 6)
 }
-
-// The fastest link takes 95 years to get this far.
-type Age = Int where 0 <= it <= 9_000_000_000_000_000_000
 
 test "a sender of any age sends, changes and finishes as a new one does" (age: Age, pick: u8) {
   choices = model.layouts(6, 5)

@@ -1,14 +1,9 @@
 // Streams far more than the tests can, through deep layouts and the changes between them.
 
 import interleave { Layout, Needs, Receiver, Sender }
+import ./numbered { symbol }
 
 const chunk = 60_000
-
-// Symbols are made from their numbers, so that nothing has to be kept to check them.
-fn symbol(number: Int) -> (u8, Bool) {
-  hash = u64(number) *% 0x9e37_79b9_7f4a_7c15
-  (u8(hash >> 56), (hash >> 55) & 1 == 1)
-}
 
 fn receive(edit receiver: Receiver, edit returned: Int, edit bytes: [u8], edit flags: [Bool]) {
   for at in 0..receiver.receive(edit bytes, edit flags) {

@@ -2,15 +2,10 @@
 // The receiver is given no marks, only each frame's beacon.
 
 import interleave { Beacon, Joined, Layout, Receiver, Sender }
+import ./numbered { symbol }
 
 const frame_size = 60_000
 const frames_per_loss = 250
-
-// Symbols are made from their numbers, so that nothing has to be kept to check them.
-fn symbol(number: Int) -> (u8, Bool) {
-  hash = u64(number) *% 0x9e37_79b9_7f4a_7c15
-  (u8(hash >> 56), (hash >> 55) & 1 == 1)
-}
 
 // `next` is the number of the symbol that has to come next, once any has come since a loss.
 type Link { receiver: Receiver, frames: Int = 0, next: Int? = none, returned: Int = 0 }

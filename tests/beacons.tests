@@ -3,7 +3,8 @@
 
 import interleave { BadBeacon, BadMark, Beacon, Layout, Mark, Receiver }
 import ../model { Symbols }
-import ./ends { Frame, Recording, Small, Stretch, receive, record }
+import ./ends { Frame, Recording, Small, Stretch, future, receive, record }
+import ./samples { helix, three_lines }
 
 // What the plain interleavers do with one symbol. It's due on hearing the place `due`, and its
 // codeword's earliest place is `opens`.
@@ -129,7 +130,7 @@ fn check_frames(parts: [(Layout, Symbols)], stream: Recording, arrivals: [Frame]
   for frame in arrivals {
     // No place is heard twice or out of order, and no other frame is wasted.
     (beacon, heard_to) = (stream.beacons[frame.from], receiver.position)
-    refusal = refusal_of(edit receiver, beacon)
+    refusal = refusal_to_join(edit receiver, beacon)
     if frame.from < heard_to {
       expect refusal == :out_of_date
       continue
@@ -158,13 +159,10 @@ fn give_marks(edit receiver: Receiver, marks: [Mark], edit given: Int) {
   }
 }
 
-// Frames begin at 0 and at each of these places, so a place that's given twice makes an empty one.
-fn frames_at(stream: Recording, cuts: [Int]) -> List<Frame> {
-  stream.frames([0] + cuts.map(cut => cut % stream.beacons.size).sorted())
-}
-
 // Spreads small numbers over the whole wire.
-fn scattered(cut: u16) -> Int { Int(cut) * 37 }
+fn scattered(stream: Recording, cuts: [u16]) -> List<Int> {
+  cuts.map(cut => Int(cut) * 37 % stream.beacons.size)
+}
 
 test "whichever frames are lost, a mark only has to be given once" (
   stretches: List<Stretch>,
@@ -176,7 +174,7 @@ test "whichever frames are lost, a mark only has to be given once" (
   parts = parts_of(stretches, last, extra)
   stream = record(parts)
   var arrivals = List<Frame>()
-  for at, frame in frames_at(stream, cuts.map(cut => scattered(cut))) {
+  for at, frame in stream.frames(scattered(stream, cuts)) {
     if (losses >> (at % 64)) & 1 == 0 { arrivals.push(frame) }
   }
 
@@ -184,7 +182,7 @@ test "whichever frames are lost, a mark only has to be given once" (
 }
 
 test "no one loss, of any length and anywhere, undoes a mark" {
-  choices = [helix(), lines(), Layout(2, :rectangular(3)), Layout(2, :rectangular(1))]
+  choices = [helix(), three_lines(), Layout(2, :rectangular(3)), Layout(2, :rectangular(1))]
   (first, second) = (each(choices), each(choices))
   parts = [
     (first, model.noise(2 * first.codeword)),
@@ -195,7 +193,7 @@ test "no one loss, of any length and anywhere, undoes a mark" {
   stream = record(parts)
   for to in 0..=stream.wire.size() {
     for from in 0..to {
-      frames = frames_at(stream, [from, to])
+      frames = stream.frames([from, to])
       check_frames(parts, stream, [frames[0], frames[2]], early: stream.marks)
     }
   }
@@ -219,7 +217,7 @@ test "however frames are lost, repeated or reordered, symbols come back right, o
 ) {
   parts = parts_of(stretches, last, extra)
   stream = record(parts)
-  frames = frames_at(stream, changes(parts, stream) + cuts.map(cut => scattered(cut)))
+  frames = stream.frames(changes(parts, stream) + scattered(stream, cuts))
   var arrivals = List<Frame>(), at = -1
   for step in steps {
     at = (at + step).clamp(0, frames.size - 1)
@@ -230,10 +228,6 @@ test "however frames are lost, repeated or reordered, symbols come back right, o
   arrivals.extend(frames[at + 1..])
   check_frames(parts, stream, arrivals, early: if has_control_channel { stream.marks } else { [] })
 }
-
-fn helix() -> Layout { Layout(3, :helical(2)) }
-
-fn lines() -> Layout { Layout(5, :staggered(3, 1)) }
 
 // The helix can end at 15, 18 and so on.
 fn midway() -> Beacon {
@@ -249,17 +243,11 @@ fn midway() -> Beacon {
 
 // It has heard from 12 to 15, and holds a mark at 18.
 fn receiver_midway() -> Receiver {
-  var receiver = Receiver(helix(), [lines()])
+  var receiver = Receiver(helix(), [three_lines()])
   _ = receiver.join(Beacon { ..midway(), position: 12 })
   _ = receive(edit receiver, model.noise(3), 3)
-  receiver.follow(Mark { number: 2, at: 18, next: lines() })
+  receiver.follow(Mark { number: 2, at: 18, next: three_lines() })
   receiver
-}
-
-// Receivers keep histories for their proofs, so they're compared by what they go on to do.
-fn future(take receiver: Receiver) -> (Symbols, Int, Int, Layout) {
-  received = receive(edit receiver, model.noise(40), 7)
-  (received, receiver.position, receiver.progress(), receiver.layout())
 }
 
 test "a beacon that's past the mark, or of another stretch, starts a receiver afresh without it" {
@@ -271,17 +259,20 @@ test "a beacon that's past the mark, or of another stretch, starts a receiver af
     Beacon { ..midway(), symbols_before: 3 },
   )
 
-  var used = receiver_midway(), unused = Receiver(lines(), [helix()])
+  var used = receiver_midway(), unused = Receiver(three_lines(), [helix()])
   expect used.join(beacon) == :afresh and unused.join(beacon) == :afresh
-  expect future(used) == future(unused) and future(used).3 == beacon.layout
+  expect future(used) == future(unused) and future(used).layout == beacon.layout
 }
 
 test "a receiver that starts afresh by its mark keeps it, unless the beacon has one" {
   ahead = each(List<Mark?>.filled(1, none) + [Mark { number: 2, at: 21, next: helix() }])
   beacon = Beacon { ..midway(), position: each(13, 14, 16, 17, 18), ahead }
-  var used = receiver_midway(), unused = Receiver(lines(), [helix()])
+  var used = receiver_midway(), unused = Receiver(three_lines(), [helix()])
   expect used.join(beacon) == :afresh and unused.join(beacon) == :afresh
-  if ahead is none { unused.follow(Mark { number: 2, at: 18, next: lines() }) }
+  if ahead is none {
+    unused.follow(Mark { number: 2, at: 18, next: three_lines() })
+  }
+
   expect future(used) == future(unused)
 }
 
@@ -289,8 +280,8 @@ test "a receiver that's in step keeps its mark, unless the beacon has one" {
   var receiver = receiver_midway()
   expect receiver.join(midway()) == :in_step and future(receiver) == future(receiver_midway())
 
-  mark = Mark { number: 2, at: each(15, 18, 21), next: each(helix(), lines()) }
-  var told = Receiver(helix(), [lines()])
+  mark = Mark { number: 2, at: each(15, 18, 21), next: each(helix(), three_lines()) }
+  var told = Receiver(helix(), [three_lines()])
   _ = told.join(Beacon { ..midway(), position: 12 })
   _ = receive(edit told, model.noise(3), 3)
   told.follow(mark)
@@ -305,7 +296,7 @@ test "a beacon is only out of date if nothing else is wrong with it, and changes
   stale = Beacon { ..midway(), position: each(10, 11, 12) }
   for (beacon, reason) in [
     (stale, BadBeacon.out_of_date),
-    (Beacon { ..stale, layout: lines(), marks_before: 9 }, BadBeacon.out_of_date),
+    (Beacon { ..stale, layout: three_lines(), marks_before: 9 }, BadBeacon.out_of_date),
     (Beacon { ..stale, ahead: Mark { number: 2, at: 21, next: helix() } }, BadBeacon.out_of_date),
     (Beacon { ..stale, layout: Layout(3, :helical(1000)) }, BadBeacon.no_room),
     (Beacon { ..stale, start: 13 }, BadBeacon.before_start),
@@ -317,7 +308,7 @@ test "a beacon is only out of date if nothing else is wrong with it, and changes
     ),
     (Beacon { ..stale, position: 1 << 62, symbols_before: 11 }, BadBeacon.too_many_symbols),
   ] {
-    expect refusal_of(edit receiver, beacon) == reason
+    expect refusal_to_join(edit receiver, beacon) == reason
   }
 
   // None of those has become the last beacon that was accepted.
@@ -326,7 +317,7 @@ test "a beacon is only out of date if nothing else is wrong with it, and changes
 }
 
 test "a beacon's mark is judged as by a receiver at the beacon that holds none" {
-  var receiver = each(receiver_midway(), Receiver(helix(), [lines()]))
+  var receiver = each(receiver_midway(), Receiver(helix(), [three_lines()]))
   before = copy receiver
   good = Mark { number: 2, at: 21, next: helix() }
   for (mark, reason) in [
@@ -336,12 +327,12 @@ test "a beacon's mark is judged as by a receiver at the beacon that holds none" 
     (Mark { ..good, at: 20 }, BadMark.misplaced),
     (Mark { ..good, next: Layout(3, :helical(1000)) }, BadMark.no_room),
   ] {
-    expect refusal_of(edit receiver, Beacon { ..midway(), ahead: mark }) == :bad_mark(reason)
+    expect refusal_to_join(edit receiver, Beacon { ..midway(), ahead: mark }) == :bad_mark(reason)
     expect future(receiver) == future(before)
   }
 }
 
-fn refusal_of(edit receiver: Receiver, beacon: Beacon, insists: Bool = false) -> BadBeacon? {
+fn refusal_to_join(edit receiver: Receiver, beacon: Beacon, insists: Bool = false) -> BadBeacon? {
   if insists {
     receiver.join_afresh(beacon) catch reason { return reason }
   } else {
@@ -353,7 +344,7 @@ fn refusal_of(edit receiver: Receiver, beacon: Beacon, insists: Bool = false) ->
 
 test "a beacon is refused just past each limit, and the oldest that's allowed can be run" {
   (places, marks, most) = (1 << 62, 1 << 55, Int.max_value())
-  layout = each(helix(), lines(), Layout(2, :rectangular(3)), Layout(2, :rectangular(1)))
+  layout = each(helix(), three_lines(), Layout(2, :rectangular(3)), Layout(2, :rectangular(1)))
   (position, start, symbols_before, marks_before) = (
     each(0, places, places + 1, most),
     each(0, places, places + 1, most),
@@ -369,12 +360,12 @@ test "a beacon is refused just past each limit, and the oldest that's allowed ca
 
   var receiver = Receiver(layout)
   beacon = Beacon { position, layout, start, marks_before, symbols_before, ahead: none }
-  expect refusal_of(edit receiver, beacon, insists: each(false, true)) == broken.first()
+  expect refusal_to_join(edit receiver, beacon, insists: each(false, true)) == broken.first()
   if not broken.is_empty() {
     expect future(receiver) == future(Receiver(layout))
   } else if position == start {
-    expect future(receiver).0 == future(Receiver(layout)).0
+    expect future(receiver).received == future(Receiver(layout)).received
   } else {
-    expect future(receiver).2 == symbols_before + position + 40 - start - layout.delay
+    expect future(receiver).progress == symbols_before + position + 40 - start - layout.delay
   }
 }

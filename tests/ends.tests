@@ -30,6 +30,19 @@ pub fn receive(edit receiver: Receiver, wire: Symbols, chunk: Int) -> Symbols {
   message
 }
 
+// Receivers keep histories for their proofs, so they're compared by what they go on to do.
+pub data Future { received: Symbols, position: Int, progress: Int, layout: Layout }
+
+pub fn future(take receiver: Receiver) -> Future {
+  received = receive(edit receiver, model.noise(40), 7)
+  Future {
+    received,
+    position: receiver.position,
+    progress: receiver.progress(),
+    layout: receiver.layout(),
+  }
+}
+
 // A dot stands for filler.
 pub fn letters(text: Str) -> Symbols {
   bytes = text.bytes.map(letter => if letter == '.' { u8(0) } else { letter })
@@ -92,8 +105,15 @@ pub fn Recording.play_rest(self, edit receiver: Receiver) -> Symbols {
 // A piece of the wire, which travels with the beacon for its first place.
 pub data Frame { from: Int, to: Int }
 
-// Cuts the wire into frames that begin at these places.
-pub fn Recording.frames(self, starts: [Int]) -> List<Frame> {
+// Cuts the wire into frames. One begins at 0, at each cut and at each multiple of `size`, so a
+// place that comes up twice makes an empty one.
+pub fn Recording.frames(self, cuts: [Int] = [], size: Int? = none) -> List<Frame> {
+  var starts = [0] + cuts
+  if size is some(step) {
+    for at in step..@wire.size() by step { starts.push(at) }
+  }
+
+  starts.sort()
   List.filled_by(starts.size, at => Frame {
     from: starts[at],
     to: starts.get(at + 1) else @wire.size(),

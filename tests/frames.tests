@@ -3,6 +3,7 @@
 import interleave { Beacon, Layout, Receiver }
 import ../model { Symbols }
 import ./ends { Frame, Recording, receive, record }
+import ./samples { twelve_lines }
 
 // Where the joins were that started afresh or were out of date, and each run of symbols that came
 // back, as the numbers of its first and last.
@@ -54,7 +55,7 @@ test "a lost frame doesn't undo a mark that was followed early" {
 
   var receiver = Receiver(shallow(), [deep()])
   receiver.follow(stream.marks[0])
-  frames = stream.frames([0, 1500, 3000, 4500, 6000])
+  frames = stream.frames([1500, 3000, 4500, 6000])
   expect listen(edit receiver, stream, message, frames[1..])
     == Outcome { afresh: [1500], runs: [(1530, 6119)] }
 }
@@ -62,7 +63,7 @@ test "a lost frame doesn't undo a mark that was followed early" {
 test "beacons carry the mark if a frame begins straight after the change" {
   message = model.noise(6120)
   stream = deepened(message)
-  var frames = stream.frames([0, 1500, 2040, 3540, 5040, 6540])
+  var frames = stream.frames([1500, 2040, 3540, 5040, 6540])
   var receiver = Receiver(shallow(), [deep()])
   expect listen(edit receiver, stream, message, frames) == Outcome { runs: [(0, 6119)] }
 
@@ -73,17 +74,11 @@ test "beacons carry the mark if a frame begins straight after the change" {
     == Outcome { afresh: [3540], runs: [(0, 1785), (3315, 6119)] }
 }
 
-fn twelve_lines() -> Layout { Layout(204, :staggered(12, 17)) }
-
-fn frames_of(stream: Recording, size: Int) -> List<Frame> {
-  stream.frames(List.filled_by(stream.wire.size().ceil_div(size), at => at * size))
-}
-
 test "a repeated frame is dropped, and each symbol comes back once" {
   message = model.noise(20_400)
   stream = record([(twelve_lines(), message)])
   (size, after, repeated) = each((1000, 5, 5), (1000, 5, 4), (4080, 1, 1))
-  var receiver = Receiver(twelve_lines()), frames = frames_of(stream, size)
+  var receiver = Receiver(twelve_lines()), frames = stream.frames(size: size)
   frames.insert(after + 1, frames[repeated])
   expect listen(edit receiver, stream, message, frames)
     == Outcome { dropped: [repeated * size], runs: [(0, 20_399)] }
@@ -92,7 +87,7 @@ test "a repeated frame is dropped, and each symbol comes back once" {
 test "a frame that's overtaken is dropped, as if it were lost" {
   message = model.noise(20_400)
   stream = record([(twelve_lines(), message)])
-  var receiver = Receiver(twelve_lines()), frames = frames_of(stream, 1000)
+  var receiver = Receiver(twelve_lines()), frames = stream.frames(size: 1000)
   frames.swap(5, 6)
   expect listen(edit receiver, stream, message, frames)
     == Outcome { afresh: [6000], dropped: [5000], runs: [(0, 2755), (6120, 20_399)] }
@@ -101,7 +96,7 @@ test "a frame that's overtaken is dropped, as if it were lost" {
 test "insisting on a fresh start keeps two senders' symbols apart" {
   (first, second) = (model.noise(20_400), model.noise(20_400, seed: 2))
   (usual, standby) = (record([(twelve_lines(), first)]), record([(twelve_lines(), second)]))
-  frames = frames_of(usual, 1000)
+  frames = usual.frames(size: 1000)
   var receiver = Receiver(twelve_lines())
   expect listen(edit receiver, usual, first, frames[..5]) == Outcome { runs: [(0, 2755)] }
 
@@ -113,7 +108,7 @@ test "insisting on a fresh start keeps two senders' symbols apart" {
 test "a sender that restarts is out of date until the caller insists" {
   (first, second) = (model.noise(20_400), model.noise(20_400, seed: 2))
   (before, after) = (record([(twelve_lines(), first)]), record([(twelve_lines(), second)]))
-  frames = frames_of(before, 1000)
+  frames = before.frames(size: 1000)
   var receiver = Receiver(twelve_lines())
   expect listen(edit receiver, before, first, frames[..7]) == Outcome { runs: [(0, 4755)] }
   expect receiver.join(after.beacons[0]) fails :out_of_date
@@ -128,7 +123,7 @@ test "a sender that restarts is out of date until the caller insists" {
 test "a damaged beacon that was believed puts true ones out of date, until the caller insists" {
   message = model.noise(20_400)
   stream = record([(twelve_lines(), message)])
-  frames = frames_of(stream, 1000)
+  frames = stream.frames(size: 1000)
   var receiver = Receiver(twelve_lines())
   expect receiver.join(Beacon { ..stream.beacons[3000], position: 3000 + (1 << 40) }) == :afresh
   expect listen(edit receiver, stream, message, frames[4..6]) == Outcome { dropped: [4000, 5000] }
@@ -156,7 +151,7 @@ test "a lost frame that's filled with doubted symbols is spread as a burst is" {
 
   // Without the filling, the same loss costs every codeword that was on its way.
   receiver = Receiver(twelve_lines())
-  frames = stream.frames([0, 5000, 5096])
+  frames = stream.frames([5000, 5096])
   expect listen(edit receiver, stream, message, [frames[0], frames[2]])
     == Outcome { afresh: [5096], runs: [(0, 2755), (5100, 20_399)] }
 }
@@ -172,7 +167,7 @@ test "frames that are lost regularly can leave little, or nothing at all" {
     ),
   ] {
     var receiver = Receiver(twelve_lines())
-    arrivals = frames_of(stream, 1000).filter(frame => (frame.from / 1000 + 1) % period != 0)
+    arrivals = stream.frames(size: 1000).filter(frame => (frame.from / 1000 + 1) % period != 0)
     expect listen(edit receiver, stream, message, arrivals).runs == runs
     expect receiver.progress() == 20_400
   }

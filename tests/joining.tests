@@ -3,12 +3,7 @@
 import interleave { BadBeacon, Beacon, Joined, Layout, Mark, Receiver, Sender }
 import ../model { Symbols }
 import ./ends { Recording, drain, letters, receive, record, send }
-
-fn three_lines() -> Layout { Layout(5, :staggered(3, 1)) }
-
-fn twelve_lines() -> Layout { Layout(204, :staggered(12, 17)) }
-
-fn helix() -> Layout { Layout(3, :helical(2)) }
+import ./samples { helix, three_lines, twelve_lines }
 
 fn dealt() -> Recording { record([(three_lines(), letters("ABCDEFGHIJKLMNO"))]) }
 

@@ -172,7 +172,8 @@ test "a receiver refuses just the marks that break a rule, however many it has f
     for at in 0..receiver.position + 10 {
       for next in [Choice.block, :huge] {
         mark = Mark { number, at, next: next.layout() }
-        expect refusal_of(receiver, mark) == objection(first, accepted, receiver.position, mark)
+        expect refusal_to_follow(receiver, mark)
+          == objection(first, accepted, receiver.position, mark)
       }
     }
   }
@@ -183,7 +184,7 @@ fn receive_up_to(edit receiver: Receiver, position: Int) {
   _ = receiver.receive(edit wire.bytes, edit wire.flags)
 }
 
-fn refusal_of(take receiver: Receiver, mark: Mark) -> BadMark? {
+fn refusal_to_follow(take receiver: Receiver, mark: Mark) -> BadMark? {
   receiver.follow(mark) catch reason { return reason }
   none
 }

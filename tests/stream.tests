@@ -2,7 +2,8 @@
 
 import interleave { Layout, Mark, Needs, Receiver, Sender }
 import ../model { Symbols }
-import ./ends { Small, Stretch, drain, letters, receive, record, send }
+import ./ends { Small, Stretch, drain, future, letters, receive, record, send }
+import ./samples { helix, three_lines, twelve_lines }
 
 test "a message of any length comes back whole, with no filler" {
   size = each(0, 1, 5, 6, 7, 100)
@@ -35,7 +36,7 @@ test "a symbol comes back after exactly the layout's delay" {
 }
 
 test "a finished sender takes nothing more, and an open one has nothing to drain" {
-  var sender = Sender(Layout(3, :helical(2))), message = model.noise(3)
+  var sender = Sender(helix()), message = model.noise(3)
   expect drain(edit sender, 9) == Symbols {}
   sender.finish()
   expect sender.send(edit message.bytes, edit message.flags) fails :finished
@@ -62,7 +63,7 @@ test "a long chunk at the buffer's end doesn't run off it" {
 }
 
 test "the dealing to uneven lines doesn't restart at a codeword" {
-  layout = Layout(5, :staggered(3, 1))
+  layout = three_lines()
   var sender = Sender(layout), receiver = Receiver(layout)
   var wire = send(edit sender, letters("ABCDEFGHIJ"))
   sender.finish()
@@ -73,7 +74,7 @@ test "the dealing to uneven lines doesn't restart at a codeword" {
 }
 
 test "idle places after a stream's end come back as symbols" {
-  layout = Layout(5, :staggered(3, 1))
+  layout = three_lines()
   stream = record([(layout, letters("ABCDEFGHIJ"))])
   var receiver = Receiver(layout)
   expect stream.wire.size() == 16 and stream.play_rest(edit receiver) == letters("ABCDEFGHIJ")
@@ -81,7 +82,7 @@ test "idle places after a stream's end come back as symbols" {
 }
 
 test "the dealing to uneven lines starts afresh after a change" {
-  layout = Layout(5, :staggered(3, 1))
+  layout = three_lines()
   var sender = Sender(layout), receiver = Receiver(layout)
   var wire = send(edit sender, letters("ABCDE"))
   mark = sender.change(layout)
@@ -96,18 +97,17 @@ test "the dealing to uneven lines starts afresh after a change" {
 }
 
 test "changes with nothing sent between them are followed one at a time" {
-  (lines, helix) = (Layout(5, :staggered(3, 1)), Layout(3, :helical(2)))
   stream = record([
-    (lines, letters("ABCDE")),
-    (helix, Symbols {}),
+    (three_lines(), letters("ABCDE")),
+    (helix(), Symbols {}),
     (Layout(3, :rectangular(1)), Symbols {}),
-    (helix, letters("FGH")),
+    (helix(), letters("FGH")),
   ])
 
   expect stream.marks.map(mark => mark.at) == [11, 13, 13]
   expect stream.wire == letters("A..DB..EC....F.G.H")
 
-  var receiver = Receiver(lines, [helix])
+  var receiver = Receiver(three_lines(), [helix()])
   receiver.follow(stream.marks[0])
   expect stream.play(edit receiver, 11) == letters("ABCDE")
   receiver.follow(stream.marks[1])
@@ -197,7 +197,7 @@ fn codewords_hit(layout: Layout, codewords: Int, damaged: [Int]) -> List<Int> {
 }
 
 test "DVB's codewords need 2,447 clean places between bursts, and no more" {
-  dvb = Layout(204, :staggered(12, 17))
+  dvb = twelve_lines()
   expect dvb.delay + dvb.codeword - 1 == 2447
   expect codewords_hit(dvb, 1, [0, 2447]) == [0, 0]
 
@@ -208,16 +208,11 @@ test "DVB's codewords need 2,447 clean places between bursts, and no more" {
   }
 }
 
-// The ends keep histories for their proofs, so they can only be compared by what they go on to do.
+// Senders keep histories for their proofs, so they're compared by what they go on to do.
 fn rest_of_wire(take sender: Sender) -> (Symbols, Int) {
   var wire = drain(edit sender, 4)
   wire.extend(send(edit sender, model.noise(20)))
   (wire, sender.position)
-}
-
-fn rest_of_message(take receiver: Receiver) -> (Symbols, Int) {
-  message = receive(edit receiver, model.noise(40), 7)
-  (message, receiver.position)
 }
 
 test "a change that the sender refuses leaves it as it was" {
@@ -252,13 +247,13 @@ test "a mark that the receiver refuses leaves it as it was" {
   expect receiver.follow(Mark { ..good, at: 3 }) fails :misplaced
   expect receiver.follow(Mark { ..good, at: 10 }) fails :misplaced
   expect receiver.follow(Mark { ..good, next: Layout(3, :helical(1 << 50)) }) fails :no_room
-  expect rest_of_message(receiver) == rest_of_message(before)
+  expect future(receiver) == future(before)
 
   receiver.follow(good)
   before = copy receiver
   expect receiver.follow(good) fails :out_of_turn
   expect receiver.follow(Mark { ..good, number: 1, at: 15 }) fails :too_soon
-  expect rest_of_message(receiver) == rest_of_message(before)
+  expect future(receiver) == future(before)
 }
 
 test "an end has room for its largest layout, and for nothing larger" {
