@@ -3,56 +3,16 @@
 
 import interleave { BadBeacon, BadMark, Beacon, Layout, Mark, Receiver }
 import ../model { Symbols }
-import ./ends { Frame, Recording, Small, Stretch, future, receive, record }
-import ./samples { helix, three_lines }
-
-// What the plain interleavers do with one symbol. It's due on hearing the place `due`, and its
-// codeword's earliest place is `opens`.
-data Fate { due: Int, opens: Int }
-
-// A whole message, and the fate of each of its symbols.
-data Account { message: Symbols = Symbols {}, fates: List<Fate> = [] }
-
-fn account_of(parts: [(Layout, Symbols)]) -> Account {
-  var account = Account {}, start = 0
-  for (layout, message) in parts {
-    n = layout.codeword
-    var opens = Map<Int, Int>()
-    for place, sent in model.wire(n, layout.shape, message.size().round_up(n)) {
-      if sent is some(symbol) and not opens.has(symbol / n) { opens[symbol / n] = start + place }
-    }
-
-    for symbol in 0..message.size() {
-      account.fates.push(Fate { due: start + symbol + layout.delay, opens: opens[symbol / n] })
-    }
-
-    account.message.extend(message)
-    start += message.size() + layout.delay
-  }
-
-  account
-}
-
-// Has a receiver hear the wire up to `to`. It has heard every place since `joined_at`.
-fn Account.check(self, stream: Recording, edit receiver: Receiver, to: Int, joined_at: Int) {
-  var due = Symbols {}
-  for index, fate in @fates {
-    if receiver.position <= fate.due < to and fate.opens >= joined_at {
-      due.extend(@message.part(index, index + 1))
-    }
-  }
-
-  expect stream.play(edit receiver, to) == due
-  expect receiver.progress() == @fates.count(fate => fate.due < to)
-  expect due == @message.part(receiver.progress() - due.size(), receiver.progress())
-}
+import ./account { account_of }
+import ./ends { Frame, Recording, Small, Stretch, future, receive, record, refusal_to_join }
+import ./samples { helix, midway, parts_of, receiver_midway, three_lines }
 
 // The receiver jumps to a place, or stays where it is, and then hears some of the wire.
 data Visit { jump: u16?, places: u8, insists: Bool = false }
 
 fn check_visits(parts: [(Layout, Symbols)], visits: [Visit], chunk: Int) {
   (stream, account) = (record(parts), account_of(parts))
-  var receiver = Receiver(parts[0].0, parts.map(part => part.0)), joined_at = 0
+  var receiver = Receiver(parts[0].0, parts.map(part => part.0)), afresh_at = 0
   var last_beacon: Int? = none, has_heard_since = false
   for visit in visits {
     at = if visit.jump is some(jump) { Int(jump) % stream.beacons.size } else { receiver.position }
@@ -64,13 +24,13 @@ fn check_visits(parts: [(Layout, Symbols)], visits: [Visit], chunk: Int) {
     if is_out_of_date { expect receiver.join(beacon) fails :out_of_date }
     if visit.insists or is_out_of_date {
       receiver.join_afresh(beacon)
-      joined_at = at
+      afresh_at = at
     } else if at == receiver.position {
       for mark in stream.marks[given..beacon.marks_before] { offer(edit receiver, mark) }
       expect receiver.join(beacon) == :in_step
     } else {
       expect receiver.join(beacon) == :afresh
-      joined_at = at
+      afresh_at = at
     }
 
     end = min(at + visit.places, stream.wire.size())
@@ -80,7 +40,7 @@ fn check_visits(parts: [(Layout, Symbols)], visits: [Visit], chunk: Int) {
       from = receiver.position
       for mark in stream.marks { offer(edit receiver, mark) }
       next = stream.marks.filter(mark => mark.at > from).first()?.at else end
-      account.check(stream, edit receiver, min(from + chunk, min(end, next)), joined_at)
+      account.check(stream, edit receiver, min(from + chunk, min(end, next)), afresh_at)
     }
   }
 }
@@ -110,22 +70,11 @@ test "any joins, across any changes, give just the codewords that were heard who
   check_visits(parts_of(stretches, last, extra), visits, chunk * chunk)
 }
 
-// The last stretch has some extra symbols, so it may end partway through a codeword.
-fn parts_of(stretches: [Stretch], last: Stretch, extra: Small) -> List<(Layout, Symbols)> {
-  var parts = List<(Layout, Symbols)>()
-  for at, stretch in stretches {
-    parts.push((stretch.layout(), model.noise(stretch.codewords * stretch.codeword, seed: u64(at))))
-  }
-
-  parts.push((last.layout(), model.noise(last.codewords * last.codeword + extra)))
-  parts
-}
-
 // Joins before each frame that arrives, and drops it if it's refused. A control channel gives each
 // of the `early` marks once, as soon as the receiver will take it.
 fn check_frames(parts: [(Layout, Symbols)], stream: Recording, arrivals: [Frame], early: [Mark]) {
   account = account_of(parts)
-  var receiver = Receiver(parts[0].0, parts.map(part => part.0)), joined_at = 0, given = 0
+  var receiver = Receiver(parts[0].0, parts.map(part => part.0)), afresh_at = 0, given = 0
   give_marks(edit receiver, early, edit given)
   for frame in arrivals {
     // No place is heard twice or out of order, and no other frame is wasted.
@@ -137,13 +86,13 @@ fn check_frames(parts: [(Layout, Symbols)], stream: Recording, arrivals: [Frame]
     }
 
     expect refusal is none
-    if frame.from != heard_to { joined_at = frame.from }
+    if frame.from != heard_to { afresh_at = frame.from }
     given = max(given, beacon.marks_before + Int(beacon.ahead is not none))
     loop {
       give_marks(edit receiver, early, edit given)
       if receiver.position == frame.to { break }
       next = early.first_where(mark => mark.at > receiver.position)?.at else frame.to
-      account.check(stream, edit receiver, min(frame.to, next), joined_at)
+      account.check(stream, edit receiver, min(frame.to, next), afresh_at)
     }
   }
 }
@@ -229,27 +178,6 @@ test "however frames are lost, repeated or reordered, symbols come back right, o
   check_frames(parts, stream, arrivals, early: if has_control_channel { stream.marks } else { [] })
 }
 
-// The helix can end at 15, 18 and so on.
-fn midway() -> Beacon {
-  Beacon {
-    position: 15,
-    layout: helix(),
-    start: 10,
-    marks_before: 2,
-    symbols_before: 4,
-    ahead: none,
-  }
-}
-
-// It has heard from 12 to 15, and holds a mark at 18.
-fn receiver_midway() -> Receiver {
-  var receiver = Receiver(helix(), [three_lines()])
-  _ = receiver.join(Beacon { ..midway(), position: 12 })
-  _ = receive(edit receiver, model.noise(3), 3)
-  receiver.follow(Mark { number: 2, at: 18, next: three_lines() })
-  receiver
-}
-
 test "a beacon that's past the mark, or of another stretch, starts a receiver afresh without it" {
   beacon = each(
     Beacon { ..midway(), position: 19 },
@@ -330,16 +258,6 @@ test "a beacon's mark is judged as by a receiver at the beacon that holds none" 
     expect refusal_to_join(edit receiver, Beacon { ..midway(), ahead: mark }) == :bad_mark(reason)
     expect future(receiver) == future(before)
   }
-}
-
-fn refusal_to_join(edit receiver: Receiver, beacon: Beacon, insists: Bool = false) -> BadBeacon? {
-  if insists {
-    receiver.join_afresh(beacon) catch reason { return reason }
-  } else {
-    _ = receiver.join(beacon) catch reason { return reason }
-  }
-
-  none
 }
 
 test "a beacon is refused just past each limit, and the oldest that's allowed can be run" {

@@ -1,6 +1,6 @@
 // Helpers that drive a sender and a receiver, as a caller would.
 
-import interleave { Beacon, Layout, Mark, Receiver, Sender }
+import interleave { BadBeacon, Beacon, Layout, Mark, Receiver, Sender }
 import ../model { Symbols }
 
 pub fn send(edit sender: Sender, take message: Symbols) -> Symbols {
@@ -118,4 +118,53 @@ pub fn Recording.frames(self, cuts: [Int] = [], size: Int? = none) -> List<Frame
     from: starts[at],
     to: starts.get(at + 1) else @wire.size(),
   })
+}
+
+pub fn refusal_to_join(
+  edit receiver: Receiver,
+  beacon: Beacon,
+  insists: Bool = false,
+) -> BadBeacon? {
+  if insists {
+    receiver.join_afresh(beacon) catch reason { return reason }
+  } else {
+    _ = receiver.join(beacon) catch reason { return reason }
+  }
+
+  none
+}
+
+// Where the joins were that started afresh or were out of date, and each run of symbols that came
+// back, as the numbers of its first and last.
+pub data Outcome { afresh: List<Int> = [], dropped: List<Int> = [], runs: List<(Int, Int)> = [] }
+
+// Joins before each frame, and expects each symbol that comes back to be the message's.
+pub fn listen(
+  edit receiver: Receiver,
+  stream: Recording,
+  message: Symbols,
+  frames: [Frame],
+) -> Outcome {
+  var outcome = Outcome {}
+  for frame in frames {
+    joined = receiver.join(stream.beacons[frame.from]) catch reason {
+      expect reason == :out_of_date
+      outcome.dropped.push(frame.from)
+      continue
+    }
+
+    if joined == :afresh { outcome.afresh.push(frame.from) }
+
+    received = stream.play(edit receiver, frame.to)
+    if received.size() == 0 { continue }
+    (first, end) = (receiver.progress() - received.size(), receiver.progress())
+    expect received == message.part(first, end)
+    if edit outcome.runs.last() is some(run) and run.1 == first - 1 {
+      run.1 = end - 1
+    } else {
+      outcome.runs.push((first, end - 1))
+    }
+  }
+
+  outcome
 }

@@ -2,43 +2,8 @@
 
 import interleave { Beacon, Layout, Receiver }
 import ../model { Symbols }
-import ./ends { Frame, Recording, receive, record }
+import ./ends { Outcome, Recording, listen, receive, record }
 import ./samples { twelve_lines }
-
-// Where the joins were that started afresh or were out of date, and each run of symbols that came
-// back, as the numbers of its first and last.
-data Outcome { afresh: List<Int> = [], dropped: List<Int> = [], runs: List<(Int, Int)> = [] }
-
-// Joins before each frame, and expects each symbol that comes back to be the message's.
-fn listen(
-  edit receiver: Receiver,
-  stream: Recording,
-  message: Symbols,
-  frames: [Frame],
-) -> Outcome {
-  var outcome = Outcome {}
-  for frame in frames {
-    joined = receiver.join(stream.beacons[frame.from]) catch reason {
-      expect reason == :out_of_date
-      outcome.dropped.push(frame.from)
-      continue
-    }
-
-    if joined == :afresh { outcome.afresh.push(frame.from) }
-
-    received = stream.play(edit receiver, frame.to)
-    if received.size() == 0 { continue }
-    (first, end) = (receiver.progress() - received.size(), receiver.progress())
-    expect received == message.part(first, end)
-    if edit outcome.runs.last() is some(run) and run.1 == first - 1 {
-      run.1 = end - 1
-    } else {
-      outcome.runs.push((first, end - 1))
-    }
-  }
-
-  outcome
-}
 
 fn shallow() -> Layout { Layout(255, :helical(2)) }
 

@@ -2,18 +2,8 @@
 
 import interleave { BadBeacon, Beacon, Joined, Layout, Mark, Receiver, Sender }
 import ../model { Symbols }
-import ./ends { Recording, drain, letters, receive, record, send }
-import ./samples { helix, three_lines, twelve_lines }
-
-fn dealt() -> Recording { record([(three_lines(), letters("ABCDEFGHIJKLMNO"))]) }
-
-fn changed() -> Recording {
-  record([(three_lines(), letters("ABCDEFGHIJ")), (helix(), letters("KLMNOP"))])
-}
-
-fn first_beacon(layout: Layout) -> Beacon {
-  Beacon { position: 0, layout, start: 0, marks_before: 0, symbols_before: 0, ahead: none }
-}
+import ./ends { drain, letters, receive, record, send }
+import ./samples { changed, dealt, first_beacon, helix, three_lines, twelve_lines }
 
 test "a late joiner of delay lines gets the codewords that it heard whole" {
   stream = dealt()
