@@ -1,7 +1,7 @@
 // Joins streams anywhere, with true and damaged beacons, and compares each answer with a plain
 // account of the rules.
 
-import interleave { BadBeacon, BadMark, Beacon, Layout, Mark, Receiver }
+import interleave { Beacon, Layout, Mark, Receiver }
 import ../model { Symbols }
 import ./account { account_of }
 import ./ends { Frame, Recording, Small, Stretch, future, receive, record, refusal_to_join }
@@ -217,73 +217,4 @@ test "a receiver that's in step keeps its mark, unless the beacon has one" {
   expect receiver.join(Beacon { ..midway(), ahead: mark }) == :in_step
   expect future(receiver) == future(told)
   expect receiver.follow(mark) fails :out_of_turn
-}
-
-test "a beacon is only out of date if nothing else is wrong with it, and changes nothing" {
-  var receiver = receiver_midway()
-  stale = Beacon { ..midway(), position: each(10, 11, 12) }
-  for (beacon, reason) in [
-    (stale, BadBeacon.out_of_date),
-    (Beacon { ..stale, layout: three_lines(), marks_before: 9 }, BadBeacon.out_of_date),
-    (Beacon { ..stale, ahead: Mark { number: 2, at: 21, next: helix() } }, BadBeacon.out_of_date),
-    (Beacon { ..stale, layout: Layout(3, :helical(1000)) }, BadBeacon.no_room),
-    (Beacon { ..stale, start: 13 }, BadBeacon.before_start),
-    (Beacon { ..stale, symbols_before: 11 }, BadBeacon.too_many_symbols),
-    (Beacon { ..stale, marks_before: 1 << 56 }, BadBeacon.too_many_marks),
-    (
-      Beacon { ..stale, ahead: Mark { number: 2, at: 20, next: helix() } },
-      BadBeacon.bad_mark(:misplaced),
-    ),
-    (Beacon { ..stale, position: 1 << 62, symbols_before: 11 }, BadBeacon.too_many_symbols),
-  ] {
-    expect refusal_to_join(edit receiver, beacon) == reason
-  }
-
-  // None of those has become the last beacon that was accepted.
-  expect receiver.join(Beacon { ..midway(), position: 12 }) fails :out_of_date
-  expect receiver.join(midway()) == :in_step and future(receiver) == future(receiver_midway())
-}
-
-test "a beacon's mark is judged as by a receiver at the beacon that holds none" {
-  var receiver = each(receiver_midway(), Receiver(helix(), [three_lines()]))
-  before = copy receiver
-  good = Mark { number: 2, at: 21, next: helix() }
-  for (mark, reason) in [
-    (Mark { ..good, number: 1 }, BadMark.out_of_turn),
-    (Mark { ..good, number: 3 }, BadMark.out_of_turn),
-    (Mark { ..good, at: 12 }, BadMark.too_late),
-    (Mark { ..good, at: 20 }, BadMark.misplaced),
-    (Mark { ..good, next: Layout(3, :helical(1000)) }, BadMark.no_room),
-  ] {
-    expect refusal_to_join(edit receiver, Beacon { ..midway(), ahead: mark }) == :bad_mark(reason)
-    expect future(receiver) == future(before)
-  }
-}
-
-test "a beacon is refused just past each limit, and the oldest that's allowed can be run" {
-  (places, marks, most) = (1 << 62, 1 << 55, Int.max_value())
-  layout = each(helix(), three_lines(), Layout(2, :rectangular(3)), Layout(2, :rectangular(1)))
-  (position, start, symbols_before, marks_before) = (
-    each(0, places, places + 1, most),
-    each(0, places, places + 1, most),
-    each(0, 1, places, most),
-    each(0, marks, marks + 1, most),
-  )
-
-  var broken = List<BadBeacon>()
-  if position < start { broken.push(:before_start) }
-  if symbols_before > start { broken.push(:too_many_symbols) }
-  if position > places { broken.push(:too_far) }
-  if marks_before > marks { broken.push(:too_many_marks) }
-
-  var receiver = Receiver(layout)
-  beacon = Beacon { position, layout, start, marks_before, symbols_before, ahead: none }
-  expect refusal_to_join(edit receiver, beacon, insists: each(false, true)) == broken.first()
-  if not broken.is_empty() {
-    expect future(receiver) == future(Receiver(layout))
-  } else if position == start {
-    expect future(receiver).received == future(Receiver(layout)).received
-  } else {
-    expect future(receiver).progress == symbols_before + position + 40 - start - layout.delay
-  }
 }

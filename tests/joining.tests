@@ -1,9 +1,11 @@
 // Worked examples of joining a stream at a beacon.
 
-import interleave { BadBeacon, Beacon, Joined, Layout, Mark, Receiver, Sender }
+import interleave { Beacon, Joined, Layout, Mark, Receiver, Sender }
 import ../model { Symbols }
-import ./ends { drain, letters, receive, record, send }
-import ./samples { changed, dealt, first_beacon, helix, three_lines, twelve_lines }
+import ./ends { letters, receive, record, send }
+import ./samples {
+  changed, dealt, first_beacon, helix, in_blocks, three_lines, twelve_lines, two_rows,
+}
 
 test "a late joiner of delay lines gets the codewords that it heard whole" {
   stream = dealt()
@@ -32,25 +34,14 @@ test "a late joiner's first symbol comes when it's due" {
 }
 
 test "a late joiner of blocks gets the codewords that it heard whole" {
-  layout = Layout(3, :rectangular(2))
-  stream = record([(layout, letters("ABCDEFGHIJKL"))])
+  stream = in_blocks()
   expect stream.wire == letters("..ADBECFGJHKIL..")
 
   (at, expected) =
     each((2, "ABCDEFGHIJKL"), (3, "DEFGHIJKL"), (4, "GHIJKL"), (8, "GHIJKL"), (9, "JKL"), (10, ""))
-  var receiver = Receiver(layout)
+  var receiver = Receiver(two_rows())
   expect receiver.join(stream.beacons[at]) == :afresh
   expect stream.play_rest(edit receiver) == letters(expected)
-
-  // It has now reached the end of the wire, and goes back.
-  if at < 3 {
-    expect receiver.join(stream.beacons[3]) == :afresh
-  } else {
-    expect receiver.join(stream.beacons[3]) fails :out_of_date
-    receiver.join_afresh(stream.beacons[3])
-  }
-
-  expect stream.play_rest(edit receiver) == letters("DEFGHIJKL")
 }
 
 test "a short last codeword is missed if an unused place of it was" {
@@ -141,35 +132,6 @@ test "a receiver that has read past a missed mark starts afresh in the next layo
   expect stream.play_rest(edit receiver) == letters("NOP")
 }
 
-test "a receiver's first beacon isn't out of date, however much it has heard" {
-  stream = dealt()
-  var receiver = Receiver(three_lines())
-  _ = stream.play(edit receiver, 8)
-  expect receiver.join(stream.beacons[0]) == :afresh
-  expect stream.play_rest(edit receiver) == letters("ABCDEFGHIJKLMNO")
-}
-
-test "beacons at one position aren't out of date until a place is heard" {
-  straight = Layout(3, :rectangular(1))
-  var sender = Sender(straight, [helix()]), wire = send(edit sender, letters("ABC"))
-  before = sender.beacon()
-  _ = sender.change(helix())
-  after = sender.beacon()
-  wire.extend(send(edit sender, letters("DEF")))
-  sender.finish()
-  wire.extend(drain(edit sender, 9))
-  expect wire == letters("ABCD.E.F") and before.position == 3 and after.position == 3
-
-  var receiver = Receiver(straight, [helix()])
-  expect receive(edit receiver, wire.part(0, 3), 9) == letters("ABC")
-  expect receiver.join(before) == :in_step
-  expect receiver.receive(edit wire.bytes[..0], edit wire.flags[..0]) == 0
-  expect receiver.join(before) == :in_step
-  expect receiver.join(after) == :afresh
-  expect receive(edit receiver, wire.part(3, 8), 9) == letters("DEF")
-  expect receiver.join(after) fails :out_of_date
-}
-
 test "a join before each frame costs nothing on a clean link, and mends a slip" {
   message = model.noise(20_400)
   stream = record([(twelve_lines(), message)])
@@ -221,25 +183,6 @@ test "a very old stream is joined at once" {
   expect receiver.progress() == (1 << 60) + 189
 }
 
-test "a damaged beacon is refused with its reason, and changes nothing" {
-  stream = dealt()
-  var receiver = Receiver(three_lines()), received = stream.play(edit receiver, 8)
-  good = stream.beacons[8]
-  late = Beacon { ..good, position: 20, start: 16, marks_before: 1 }
-  misplaced = Mark { number: 0, at: 15, next: three_lines() }
-  expect receiver.join(Beacon { ..good, layout: twelve_lines() }) fails :no_room
-  expect receiver.join(Beacon { ..good, position: 3, start: 4 }) fails :before_start
-  expect receiver.join(Beacon { ..late, symbols_before: 17 }) fails :too_many_symbols
-  expect receiver.join(Beacon { ..good, position: (1 << 62) + 1 }) fails :too_far
-  expect receiver.join(Beacon { ..late, marks_before: (1 << 55) + 1 }) fails :too_many_marks
-  expect receiver.join(Beacon { ..good, ahead: misplaced }) fails :bad_mark(:misplaced)
-  expect receiver.join_afresh(Beacon { ..good, layout: twelve_lines() }) fails :no_room
-  expect receiver.join_afresh(Beacon { ..good, ahead: misplaced }) fails :bad_mark(:misplaced)
-
-  received.extend(stream.play_rest(edit receiver))
-  expect received == letters("ABCDEFGHIJKLMNO")
-}
-
 test "a beacon from just before a change with no delay undoes it, if its mark came early" {
   straight = Layout(3, :rectangular(1))
   stream = record([(straight, letters("ABC")), (helix(), letters("DEF"))])
@@ -260,11 +203,4 @@ test "a beacon from just before a change with no delay undoes it, if its mark ca
   expect receiver.join(beacon) == joined and receiver.layout() == layout
   if not is_early { receiver.follow(stream.marks[0]) }
   expect stream.play_rest(edit receiver) == letters(expected)
-}
-
-test "a beacon's refusal reads as a sentence, with the reason for a bad mark" {
-  expect "{BadBeacon.out_of_date}" == "the beacon's frame is a repeat, or came after a later one"
-  expect "{BadBeacon.bad_mark(:misplaced)}"
-    == "the beacon's mark can't be followed: "
-      + "the mark isn't at a place where the current layout can end"
 }

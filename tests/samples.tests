@@ -8,10 +8,14 @@ pub fn helix() -> Layout { Layout(3, :helical(2)) }
 
 pub fn three_lines() -> Layout { Layout(5, :staggered(3, 1)) }
 
+pub fn two_rows() -> Layout { Layout(3, :rectangular(2)) }
+
 // This is DVB's.
 pub fn twelve_lines() -> Layout { Layout(204, :staggered(12, 17)) }
 
 pub fn dealt() -> Recording { record([(three_lines(), letters("ABCDEFGHIJKLMNO"))]) }
+
+pub fn in_blocks() -> Recording { record([(two_rows(), letters("ABCDEFGHIJKL"))]) }
 
 pub fn changed() -> Recording {
   record([(three_lines(), letters("ABCDEFGHIJ")), (helix(), letters("KLMNOP"))])
