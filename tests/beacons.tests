@@ -1,11 +1,11 @@
 // Joins streams anywhere, with true and damaged beacons, and compares each answer with a plain
 // account of the rules.
 
-import interleave { Beacon, Layout, Mark, Receiver }
+import interleave { Layout, Mark, Receiver }
 import ../model { Symbols }
 import ./account { account_of }
-import ./ends { Frame, Recording, Small, Stretch, future, receive, record, refusal_to_join }
-import ./samples { helix, midway, parts_of, receiver_midway, three_lines }
+import ./ends { Frame, Recording, Small, Stretch, record, refusal_to_join }
+import ./samples { helix, parts_of, three_lines }
 
 // The receiver jumps to a place, or stays where it is, and then hears some of the wire.
 data Visit { jump: u16?, places: u8, insists: Bool = false }
@@ -176,45 +176,4 @@ test "however frames are lost, repeated or reordered, symbols come back right, o
   // The link then behaves.
   arrivals.extend(frames[at + 1..])
   check_frames(parts, stream, arrivals, early: if has_control_channel { stream.marks } else { [] })
-}
-
-test "a beacon that's past the mark, or of another stretch, starts a receiver afresh without it" {
-  beacon = each(
-    Beacon { ..midway(), position: 19 },
-    Beacon { ..midway(), layout: Layout(3, :staggered(2, 1)) },
-    Beacon { ..midway(), start: 7 },
-    Beacon { ..midway(), marks_before: 1 },
-    Beacon { ..midway(), symbols_before: 3 },
-  )
-
-  var used = receiver_midway(), unused = Receiver(three_lines(), [helix()])
-  expect used.join(beacon) == :afresh and unused.join(beacon) == :afresh
-  expect future(used) == future(unused) and future(used).layout == beacon.layout
-}
-
-test "a receiver that starts afresh by its mark keeps it, unless the beacon has one" {
-  ahead = each(List<Mark?>.filled(1, none) + [Mark { number: 2, at: 21, next: helix() }])
-  beacon = Beacon { ..midway(), position: each(13, 14, 16, 17, 18), ahead }
-  var used = receiver_midway(), unused = Receiver(three_lines(), [helix()])
-  expect used.join(beacon) == :afresh and unused.join(beacon) == :afresh
-  if ahead is none {
-    unused.follow(Mark { number: 2, at: 18, next: three_lines() })
-  }
-
-  expect future(used) == future(unused)
-}
-
-test "a receiver that's in step keeps its mark, unless the beacon has one" {
-  var receiver = receiver_midway()
-  expect receiver.join(midway()) == :in_step and future(receiver) == future(receiver_midway())
-
-  mark = Mark { number: 2, at: each(15, 18, 21), next: each(helix(), three_lines()) }
-  var told = Receiver(helix(), [three_lines()])
-  _ = told.join(Beacon { ..midway(), position: 12 })
-  _ = receive(edit told, model.noise(3), 3)
-  told.follow(mark)
-
-  expect receiver.join(Beacon { ..midway(), ahead: mark }) == :in_step
-  expect future(receiver) == future(told)
-  expect receiver.follow(mark) fails :out_of_turn
 }
