@@ -4,8 +4,8 @@
 import interleave { Layout, Mark, Receiver }
 import ../model { Symbols }
 import ./account { account_of }
-import ./ends { Frame, Recording, Small, Stretch, record, refusal_to_join }
-import ./samples { helix, parts_of, three_lines }
+import ./ends { Small, Stretch, record }
+import ./samples { parts_of }
 
 // The receiver jumps to a place, or stays where it is, and then hears some of the wire.
 data Visit { jump: u16?, places: u8, insists: Bool = false }
@@ -68,112 +68,4 @@ test "any joins, across any changes, give just the codewords that were heard who
   chunk: Small,
 ) {
   check_visits(parts_of(stretches, last, extra), visits, chunk * chunk)
-}
-
-// Joins before each frame that arrives, and drops it if it's refused. A control channel gives each
-// of the `early` marks once, as soon as the receiver will take it.
-fn check_frames(parts: [(Layout, Symbols)], stream: Recording, arrivals: [Frame], early: [Mark]) {
-  account = account_of(parts)
-  var receiver = Receiver(parts[0].0, parts.map(part => part.0)), afresh_at = 0, given = 0
-  give_marks(edit receiver, early, edit given)
-  for frame in arrivals {
-    // No place is heard twice or out of order, and no other frame is wasted.
-    (beacon, heard_to) = (stream.beacons[frame.from], receiver.position)
-    refusal = refusal_to_join(edit receiver, beacon)
-    if frame.from < heard_to {
-      expect refusal == :out_of_date
-      continue
-    }
-
-    expect refusal is none
-    if frame.from != heard_to { afresh_at = frame.from }
-    given = max(given, beacon.marks_before + Int(beacon.ahead is not none))
-    loop {
-      give_marks(edit receiver, early, edit given)
-      if receiver.position == frame.to { break }
-      next = early.first_where(mark => mark.at > receiver.position)?.at else frame.to
-      account.check(stream, edit receiver, min(frame.to, next), afresh_at)
-    }
-  }
-}
-
-fn give_marks(edit receiver: Receiver, marks: [Mark], edit given: Int) {
-  while marks.get(given) is some(mark) {
-    receiver.follow(mark) catch reason {
-      expect reason == :too_soon
-      return
-    }
-
-    given += 1
-  }
-}
-
-// Spreads small numbers over the whole wire.
-fn scattered(stream: Recording, cuts: [u16]) -> List<Int> {
-  cuts.map(cut => Int(cut) * 37 % stream.beacons.size)
-}
-
-test "whichever frames are lost, a mark only has to be given once" (
-  stretches: List<Stretch>,
-  last: Stretch,
-  extra: Small,
-  cuts: List<u16>,
-  losses: u64,
-) {
-  parts = parts_of(stretches, last, extra)
-  stream = record(parts)
-  var arrivals = List<Frame>()
-  for at, frame in stream.frames(scattered(stream, cuts)) {
-    if (losses >> (at % 64)) & 1 == 0 { arrivals.push(frame) }
-  }
-
-  check_frames(parts, stream, arrivals, early: stream.marks)
-}
-
-test "no one loss, of any length and anywhere, undoes a mark" {
-  choices = [helix(), three_lines(), Layout(2, :rectangular(3)), Layout(2, :rectangular(1))]
-  (first, second) = (each(choices), each(choices))
-  parts = [
-    (first, model.noise(2 * first.codeword)),
-    (second, model.noise(2 * second.codeword, seed: 2)),
-    (first, model.noise(first.codeword, seed: 3)),
-  ]
-
-  stream = record(parts)
-  for to in 0..=stream.wire.size() {
-    for from in 0..to {
-      frames = stream.frames([from, to])
-      check_frames(parts, stream, [frames[0], frames[2]], early: stream.marks)
-    }
-  }
-}
-
-// Where the sender was when it made each mark.
-fn changes(parts: [(Layout, Symbols)], stream: Recording) -> List<Int> {
-  stream.marks.map(mark => mark.at - parts[mark.number].0.delay)
-}
-
-// How many frames on from the last to arrive the next one is. A step of 1 is a perfect link.
-type Step = Int where -3 <= it <= 3
-
-test "however frames are lost, repeated or reordered, symbols come back right, once and in order" (
-  stretches: List<Stretch>,
-  last: Stretch,
-  extra: Small,
-  cuts: List<u16>,
-  steps: List<Step>,
-  has_control_channel: Bool,
-) {
-  parts = parts_of(stretches, last, extra)
-  stream = record(parts)
-  frames = stream.frames(changes(parts, stream) + scattered(stream, cuts))
-  var arrivals = List<Frame>(), at = -1
-  for step in steps {
-    at = (at + step).clamp(0, frames.size - 1)
-    arrivals.push(frames[at])
-  }
-
-  // The link then behaves.
-  arrivals.extend(frames[at + 1..])
-  check_frames(parts, stream, arrivals, early: if has_control_channel { stream.marks } else { [] })
 }

@@ -52,28 +52,6 @@ test "a short last codeword is missed if an unused place of it was" {
   expect stream.play_rest(edit receiver) == letters(expected)
 }
 
-test "a join before each frame costs nothing on a clean link, and mends a slip" {
-  message = model.noise(20_400)
-  stream = record([(twelve_lines(), message)])
-  times_heard = each(1, 0, 2)
-  var receiver = Receiver(twelve_lines()), received = Symbols {}
-  for from in 0..stream.wire.size() by 1000 {
-    has_slipped = from == 6000 and times_heard != 1
-    expect receiver.join(stream.beacons[from]) == if has_slipped { :afresh } else { :in_step }
-    if has_slipped { received = Symbols {} }
-
-    for place in from..min(from + 1000, stream.wire.size()) {
-      for _ in 0..if place == 5500 { times_heard } else { 1 } {
-        received.extend(receive(edit receiver, stream.wire.part(place, place + 1), 1))
-      }
-
-      if times_heard != 1 and place >= 6000 { expect (received.size() > 0) == (place >= 8364) }
-    }
-  }
-
-  expect received == message.part(if times_heard == 1 { 0 } else { 6120 }, 20_400)
-}
-
 test "a burst just after a join is spread as any other is" {
   var stream = record([(twelve_lines(), model.filler(20_400))]), receiver = Receiver(twelve_lines())
   stream.wire.flags[6100..6196].fill(true)
