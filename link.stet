@@ -1,6 +1,10 @@
 // Laws about a sender and a receiver together. This file is only here for its proofs.
 //
 // They hold for any two ends, and so after any calls in any order, with chunks of any size.
+//
+// A claim can't make a call that edits its argument, so the three laws about such calls are plain
+// functions that make them: `loses_no_mark`, `survives_any_frame` and `listens_after_a_mark`.
+// Nothing has to call them, since their claims are proved for every argument.
 
 part proofs/link
 
@@ -17,8 +21,9 @@ import ./symbol { symbols }
 
 // What's asked of the caller: both ends began with one layout, or the receiver last started afresh
 // at one of the sender's beacons. It has been given the sender's marks since then in time, and it
-// hasn't read more than was sent.
-pub spec fn are_in_step(from: Sender, to: Receiver) -> Bool {
+// hasn't read more than was sent. This holds after a join that says `:afresh`, as well as
+// `:in_step`.
+pub spec fn share_a_plan(from: Sender, to: Receiver) -> Bool {
   is_true_until(from, to.plan, to.position)
 }
 
@@ -34,7 +39,7 @@ pub spec fn is_true_until(from: Sender, known: Plan, position: Int) -> Bool {
 
 // Each symbol comes back exactly when it's due, and is right unless its own place was damaged.
 pub proof fn comes_back_when_due(from: Sender, to: Receiver) {
-  require are_in_step(from, to)
+  require share_a_plan(from, to)
 
   spec first = to.first_index()
   claim to.progress() == from.plan.due(to.position) <= from.message.size
@@ -67,7 +72,7 @@ pub proof fn comes_back_when_due(from: Sender, to: Receiver) {
 // Of the symbols that have fallen due, it has returned just those whose codewords have no place
 // before where it started afresh.
 pub proof fn returns_what_was_heard_whole(from: Sender, to: Receiver, index: Int) {
-  require are_in_step(from, to), 0 <= index < to.progress()
+  require share_a_plan(from, to), 0 <= index < to.progress()
 
   claim (index >= to.first_index()) == not from.plan.has_begun(index, to.joined_at)
 
@@ -80,7 +85,7 @@ pub proof fn returns_what_was_heard_whole(from: Sender, to: Receiver, index: Int
 // On a link that does no damage, the symbols come back once each and in order. They've all come
 // back when the receiver has read all that a finished sender had to give.
 pub proof fn comes_back_in_order(from: Sender, to: Receiver) {
-  require are_in_step(from, to)
+  require share_a_plan(from, to)
   require every at in to.joined_at..to.position { to.wire[at] == from.wire[at] }
 
   spec lost = to.progress() - to.message.size
@@ -96,7 +101,7 @@ pub proof fn comes_back_in_order(from: Sender, to: Receiver) {
 
 // The sender's next mark is only refused if the last one is still ahead, or there's no room.
 pub proof fn accepts_next_mark(from: Sender, to: Receiver) {
-  require are_in_step(from, to), to.plan.mark_count() < from.plan.marks.size
+  require share_a_plan(from, to), to.plan.mark_count() < from.plan.marks.size
 
   claim if to.objection_to(from.plan.marks[to.plan.mark_count()]) is some(reason) {
     reason == :no_room or (reason == :too_soon and to.position < to.plan.start())
@@ -116,29 +121,30 @@ pub proof fn accepts_beacon(from: Sender, to: Receiver) {
   claim if to.position <= from.position { to.objection_to_joining(from.beacon()) == objection }
 }
 
-// A receiver that has started afresh with just a beacon's word is in step with the sender.
-pub proof fn starting_afresh_gets_in_step(from: Sender, to: Receiver) {
+// A receiver that has started afresh with just a beacon's word shares the sender's plan.
+pub proof fn starting_afresh_shares_the_plan(from: Sender, to: Receiver) {
   require to.plan == Plan.of(from.beacon()), to.position == from.beacon().position
 
-  claim are_in_step(from, to)
+  claim share_a_plan(from, to)
 }
 
-// After a loss, a receiver joins further on, at a beacon that the sender gave at any time. It's
-// then in step, and has passed or still holds every mark that it had been given.
+// After a loss, a receiver joins further on, at a beacon that the sender gave at any time. It
+// then still shares the plan, and has passed or still holds every mark that it had been given.
 pub fn loses_no_mark(from: Sender, edit to: Receiver, beacon: Beacon) {
-  proved require are_in_step(from, to), to.position < beacon.position
+  proved require share_a_plan(from, to), to.position < beacon.position
   proved require is_true_until(from, Plan.of(beacon), beacon.position)
 
-  claim are_in_step(from, to) and to.plan.mark_count() >= old to.plan.mark_count()
+  claim share_a_plan(from, to) and to.plan.mark_count() >= old to.plan.mark_count()
 
-  proof keeps_a_true_mark(from, to, beacon, beacon.position)
-  proof keeps_each_mark(from, to, beacon)
+  proof fresh_start_has_a_true_plan(from, to, beacon, beacon.position)
+  proof skipping_ahead_drops_no_mark(from, to, beacon)
   _ = to.join(beacon)
 }
 
-// A receiver that has heard all that was sent, and passed as many marks, agrees with the beacon.
+// A receiver that has heard all that was sent, and passed as many marks, agrees with the beacon,
+// so `join` says `:in_step`.
 pub proof fn stays_in_step(from: Sender, to: Receiver) {
-  require are_in_step(from, to), to.position == from.position
+  require share_a_plan(from, to), to.position == from.position
   require to.running().mark_count() == from.beacon().marks_before
 
   claim to.agrees_with(from.beacon())
@@ -156,7 +162,7 @@ pub proof fn stays_in_step(from: Sender, to: Receiver) {
 // The state of a receiver that has joined before each undamaged frame. Frames begin at `starts`,
 // and each of those that it has gone beyond is out of date.
 pub spec fn is_listening(from: Sender, to: Receiver, starts: [WirePosition]) -> Bool {
-  are_in_step(from, to)
+  share_a_plan(from, to)
     and (every at in to.joined_at..to.position { to.wire[at] == from.wire[at] })
     and every start in starts { start >= to.position or to.is_past(start) }
 }
@@ -208,8 +214,8 @@ pub fn survives_any_frame(
 
   spec heard_to = to.position
   proof comes_back_when_due(from, to)
-  proof keeps_a_true_mark(from, to, beacon, end)
-  proof takes_a_true_mark(from, to, beacon, end)
+  proof fresh_start_has_a_true_plan(from, to, beacon, end)
+  proof join_in_step_has_a_true_plan(from, to, beacon, end)
   _ = to.join(beacon) catch _ { return 0 }
   proof agree_on_what_is_due(from, to)
   proof plan.due_never_falls(from.plan, heard_to, to.position)
@@ -247,7 +253,7 @@ pub proof fn burst_can_be_mended(
   spec carrier = from.plan.carrying(first)
   spec n = carrier.layout().codeword
 
-  require are_in_step(from, to), first >= 0, (first - carrier.before()) % n == 0
+  require share_a_plan(from, to), first >= 0, (first - carrier.before()) % n == 0
   require meaning.survives(n, carrier.layout().shape, burst, strength)
   require every at in to.joined_at..to.position {
     start <= at < start + burst or to.wire[at] == from.wire[at]

@@ -1,4 +1,7 @@
 // Laws about the layouts. This file is only here for its proofs.
+//
+// It uses nothing from link.stet, but nothing else imports that file. Without the import, those
+// laws wouldn't be proved with the package's modules, or copied by `stet add`.
 
 import ./layout { Layout, Shape }
 import ./link

@@ -22,7 +22,7 @@ proof fn marks_are_in_order(whole: Plan, earlier: Int, later: Int) {
 // A receiver's layout, counts and mark ahead are the sender's, after as many marks as it has
 // passed.
 proof fn runs_a_true_stretch(from: Sender, to: Receiver) {
-  require are_in_step(from, to)
+  require share_a_plan(from, to)
 
   spec passed = to.running().mark_count()
   spec known = from.plan.up_to(passed)
@@ -50,8 +50,9 @@ proof fn learns_a_mark(from: Sender, known: Plan, position: Int) {
   if count + 1 < from.plan.marks.size { marks_are_in_order(from.plan, count, count + 1) }
 }
 
-proof fn keeps_a_true_mark(from: Sender, to: Receiver, beacon: Beacon, until: Int) {
-  require are_in_step(from, to), is_true_until(from, Plan.of(beacon), until)
+// A fresh start at a true beacon leaves a true plan, even if the receiver keeps its own mark.
+proof fn fresh_start_has_a_true_plan(from: Sender, to: Receiver, beacon: Beacon, until: Int) {
+  require share_a_plan(from, to), is_true_until(from, Plan.of(beacon), until)
 
   claim is_true_until(from, Plan.of(Beacon { ..beacon, ahead: to.mark_after(beacon) }), until)
 
@@ -60,8 +61,9 @@ proof fn keeps_a_true_mark(from: Sender, to: Receiver, beacon: Beacon, until: In
   }
 }
 
-proof fn takes_a_true_mark(from: Sender, to: Receiver, beacon: Beacon, until: Int) {
-  require are_in_step(from, to), is_true_until(from, Plan.of(beacon), until)
+// So does a join that's in step, whether the receiver takes the beacon's mark or keeps its own.
+proof fn join_in_step_has_a_true_plan(from: Sender, to: Receiver, beacon: Beacon, until: Int) {
+  require share_a_plan(from, to), is_true_until(from, Plan.of(beacon), until)
 
   claim if to.agrees_with(beacon) {
     is_true_until(
@@ -79,8 +81,9 @@ proof fn takes_a_true_mark(from: Sender, to: Receiver, beacon: Beacon, until: In
   }
 }
 
-proof fn keeps_each_mark(from: Sender, to: Receiver, beacon: Beacon) {
-  require are_in_step(from, to), to.position < beacon.position
+// After a join at a true beacon further on, the receiver knows of no fewer marks than before.
+proof fn skipping_ahead_drops_no_mark(from: Sender, to: Receiver, beacon: Beacon) {
+  require share_a_plan(from, to), to.position < beacon.position
   require is_true_until(from, Plan.of(beacon), beacon.position)
 
   claim if to.objection_to_joining(beacon) is none {
@@ -98,7 +101,7 @@ proof fn keeps_each_mark(from: Sender, to: Receiver, beacon: Beacon) {
 }
 
 proof fn agree_on_what_is_due(from: Sender, to: Receiver) {
-  require are_in_step(from, to)
+  require share_a_plan(from, to)
 
   spec known = from.plan.up_to(to.plan.mark_count())
   claim known.is_valid() and to.progress() == from.plan.due(to.position)
