@@ -12,7 +12,7 @@ import ./beacon { Beacon }
 import ./mark { Mark, WirePosition }
 import ./meaning
 import ./plan { Plan }
-import ./grid
+import ./proofs/arithmetic
 import ./proofs/joins
 import ./proved
 import ./receiver { Receiver }
@@ -270,7 +270,7 @@ pub proof fn burst_can_be_mended(
       hit.from <= meaning.place(n, shape, hit.number, symbol) < hit.from + burst
     }
   } by {
-    grid.digits(n, first - carrier.before() + symbol, hit.number, symbol)
+    arithmetic.digits(n, first - carrier.before() + symbol, hit.number, symbol)
   }
 
   prove meaning.damage(n, shape, hit.number, hit.from, burst) <= strength

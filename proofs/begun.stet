@@ -1,8 +1,8 @@
 // Codewords reach the wire in order, so the ones that have begun by some place are the first ones.
 
-import ../grid { digits }
 import ../layout { Count, Layout }
 import ../meaning
+import ./arithmetic { digits }
 
 pub proof fn are_the_first(running: Layout, places: Int, number: Int) {
   require number >= 0

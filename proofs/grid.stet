@@ -69,12 +69,6 @@ proof fn further_on(table: [u8], width: Int, from: Int, more: Int) {
   claim offset_for(table, from + more) == named(table, column) + row * cell_size
 }
 
-pub proof fn digits(width: Int, position: Int, row: Int, column: Int) {
-  require 0 <= column < width, row >= 0, position == row * width + column
-
-  claim position / width == row and position % width == column
-}
-
 spec fn is_joined(row: TileRow, bytes: [u8], flags: [Bool], at: Int) -> Bool {
   0 <= at
     and at + tile_width <= bytes.size

@@ -1,7 +1,6 @@
 // The lags of a set of delay lines' queues add up to half the delay, which is the room they're
 // given.
 
-import ../grid { digits }
 import ../layout { Count, End, Layout }
 import ../meaning { enters, leaves }
 import ../proved

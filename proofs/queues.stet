@@ -1,10 +1,11 @@
 // How the queues of a set of delay lines lie in their cells, and what a piece does to them.
 
-import ../grid { cell_size, digits, holds_symbol, offset_for }
+import ../grid { cell_size, holds_symbol, offset_for }
 import ../layout { End, Layout }
 import ../meaning
 import ../proved
 import ../symbol { Symbol, symbol_at, symbols }
+import ./arithmetic { digits }
 
 // A symbol goes in at one column of the grid, and comes out at another `lag` rows later. The one
 // that comes out in row 0 is in the cell `back`.

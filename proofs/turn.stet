@@ -1,8 +1,8 @@
 // Which symbol comes out of a ring of blocks at each time, and why that's the layout's order.
 
-import ../grid { digits }
 import ../layout { Count, End, Layout }
 import ../meaning
+import ./arithmetic { digits }
 
 // Blocks go in by rows and come out by columns. The first one starts to go in at time `first`.
 pub spec data Turn { rows: Int, columns: Int, first: Int }

@@ -1,8 +1,8 @@
 // Why the cases that `dealing.survives` tries are enough, and why each can really happen.
 
-import ../grid { digits }
 import ../layout { Count }
 import ../meaning { Landing, dealt_place }
+import ./arithmetic { digits }
 import ./shares { Burst }
 
 // What `survives` is asked, with the two numbers that it works out first.
