@@ -57,33 +57,44 @@ Refusal is Shown {
 pub fn design(needs: Needs) -> Layout fails Refusal {
   claim never panics
   claim terminates
-  claim (fails :codeword_too_long) == meaning.is_too_long(needs)
-  claim if meaning.is_too_long(needs) {
-    search.best_helical never called and search.best_staggered never called
-  }
 
+  // What's chosen meets the needs, and that includes any memory limit.
   claim if succeeds {
     result.codeword == needs.codeword and meaning.qualifies(needs, result.shape)
   }
 
+  claim if succeeds and needs.memory_limit is some(limit) { buffer_size(result) <= limit }
+
+  // If any layout would do, one is chosen, and none has less delay. The next claim covers this one,
+  // but only through `comes_first`. This one would still catch a slip in that function.
   claim every rival: Shape {
     if meaning.is_candidate(needs, rival) {
       succeeds and result.delay <= meaning.delay(needs.codeword, rival)
     }
   }
 
+  // A tie goes to the earliest family, and then to the fewest lines.
   claim every rival: Shape {
     if meaning.is_candidate(needs, rival) { succeeds and meaning.comes_first(result, rival) }
   }
-
-  claim if succeeds and needs.memory_limit is some(limit) { buffer_size(result) <= limit }
 
   // A code that needs no help gets no delay and no buffer.
   claim if not meaning.is_too_long(needs) and min(needs.burst, needs.codeword) <= needs.strength {
     succeeds and result.shape == :rectangular(1)
   }
 
-  // A refusal is for memory exactly when the other needs could be met.
+  // The rest say when each refusal is given. :codeword_too_long comes first, before any search.
+  claim (fails :codeword_too_long) == meaning.is_too_long(needs)
+  claim if meaning.is_too_long(needs) {
+    search.best_helical never called and search.best_staggered never called
+  }
+
+  // :no_strength is for a burst and a code that mends nothing.
+  claim (fails :no_strength)
+    == (not meaning.is_too_long(needs) and needs.strength == 0 and needs.burst > 0)
+
+  // A refusal is :over_memory_limit exactly when the other needs could be met. That leaves
+  // :over_delay_limit for every other refusal.
   spec other_needs = Needs { ..needs, memory_limit: none }
   claim every rival: Shape {
     if meaning.is_candidate(other_needs, rival) { succeeds or fails :over_memory_limit }
@@ -92,10 +103,6 @@ pub fn design(needs: Needs) -> Layout fails Refusal {
   claim if fails :over_memory_limit {
     any rival: Shape { meaning.is_candidate(other_needs, rival) }
   }
-
-  // Every other refusal is :over_delay_limit.
-  claim (fails :no_strength)
-    == (not meaning.is_too_long(needs) and needs.strength == 0 and needs.burst > 0)
 
   prove every rival: Shape {
     if needs.strength == 0 and needs.burst > 0 {
