@@ -23,4 +23,3 @@
 - A beacon that breaks several rules is refused for the first: room for its layout, its position against its layout's start, its count of symbols, the limit on its position, the limit on its marks, its mark ahead, and then being out of date. So one past 2^62 places or 2^55 marks is refused even by a receiver that's in step.
 - A beacon's mark may be at the beacon's own position, though no sender gives one so. The receiver joins, and then changes layouts at once.
 - A receiver that has accepted no beacon finds none out of date, however much it has heard.
-- A finishing sender's beacon doesn't say that the stream is ending.
