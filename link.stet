@@ -230,7 +230,6 @@ pub fn listens_after_a_mark(from: Sender, edit to: Receiver, starts: [WirePositi
 
   claim is_listening(from, to, starts) and to.progress() == (old to).progress()
 
-  proof agree_on_what_is_due(from, to)
   prove if mark.number == to.plan.mark_count() {
     is_true_until(from, to.plan.then(mark), to.position)
   } by {
